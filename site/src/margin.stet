@@ -1,0 +1,93 @@
+// The margin holds the initials. It has one letter at most beside each row, so no line can belong
+// to two of them.
+import ./letters { Letter }
+import ./span { Span }
+
+pub data Initial { key letter: Letter, span: Span }
+
+// Painting would have left this letter in two separate places.
+pub data Repeated { letter: Letter }
+
+pub type Margin { pub readonly letters: List<Letter?> }
+  // No initial is used twice: all the rows that have one letter are next to each other.
+  claim every letter in Letter.all { is_unbroken(@letters, letter) }
+
+spec fn is_unbroken(letters: [Letter?], letter: Letter) -> Bool {
+  every top in 0..letters.size {
+    every bottom in top..letters.size {
+      every row in top..bottom {
+        if letters[top] == letter and letters[bottom] == letter { letters[row] == letter }
+      }
+    }
+  }
+}
+
+pub fn Margin.new(rows: Size) -> Margin { Margin { letters: List.filled(rows, none) } }
+
+// Refuses a list in which any letter appears in two separate places.
+pub fn Margin.of(take letters: List<Letter?>) -> Margin {
+  claim succeeds == (every letter in Letter.all { is_unbroken(old letters, letter) })
+  claim if succeeds { result.letters == old letters }
+
+  for letter in Letter.all {
+    span = extent(letters, letter) else continue
+    for row in span.top..=span.bottom {
+      if letters[row] != letter { fail Repeated { letter } }
+    }
+  }
+
+  Margin { letters }
+}
+
+// The rows from a letter's first appearance to its last.
+fn extent(letters: [Letter?], letter: Letter) -> Span? {
+  top = try letters.find_where(it => it == letter)
+  bottom = try letters.find_last_where(it => it == letter)
+  Span { top, bottom }
+}
+
+pub fn Margin.span_of(self, letter: Letter) -> Span? {
+  claim (result is none) == not @letters.has(letter)
+  claim if result is some(span) {
+    span.bottom < @letters.size
+      and every row in 0..@letters.size { span.has(row) == (@letters[row] == letter) }
+  }
+
+  extent(@letters, letter)
+}
+
+pub fn Margin.initial_at(self, row: Size) -> Initial? {
+  letter = try @letters[row]
+  Initial { letter, span: try @span_of(letter) }
+}
+
+// The initials, from the top of the page down.
+pub fn Margin.initials(self) -> List<Initial> {
+  Letter.all
+    .filter_map(letter => @span_of(letter).map(span => Initial { letter, span }))
+    .sorted_by(initial => initial.span.top)
+}
+
+// An initial takes one leaf of gold, however tall it is.
+pub fn Margin.gold_used(self) -> Int { Letter.all.count(letter => @letters.has(letter)) }
+
+// This margin with a letter beside each row of a span. The letter joins an initial of its own that
+// it touches, and takes rows from any other that it covers.
+pub fn Margin.painted(self, letter: Letter, span: Span) -> Margin {
+  require span.bottom < @letters.size
+  claim if succeeds {
+    result.letters.size == @letters.size and every row in 0..@letters.size {
+      result.letters[row] == if span.has(row) { some(letter) } else { @letters[row] }
+    }
+  }
+
+  var letters = @letters
+  for row in span.top..=span.bottom { letters[row] = letter }
+  Margin.of(letters)
+}
+
+pub fn Margin.without(self, letter: Letter) -> Margin {
+  claim result.letters == @letters.map(it => if it == letter { none } else { it })
+
+  Margin { letters: @letters.map(it => if it == letter { none } else { it }) }
+}
