@@ -81,13 +81,16 @@ pub fn Margin.painted(self, letter: Letter, span: Span) -> Margin {
     }
   }
 
-  var letters = @letters
+  var letters = copy @letters
   for row in span.top..=span.bottom { letters[row] = letter }
   Margin.of(letters)
 }
 
 pub fn Margin.without(self, letter: Letter) -> Margin {
   claim result.letters == @letters.map(it => if it == letter { none } else { it })
+  claim result.gold_used() <= @gold_used()
 
-  Margin { letters: @letters.map(it => if it == letter { none } else { it }) }
+  letters = @letters.map(it => if it == letter { none } else { it })
+  prove every other in Letter.all { if letters.has(other) { @letters.has(other) } }
+  Margin { letters }
 }

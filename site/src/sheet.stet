@@ -1,0 +1,130 @@
+// A page in the middle of being worked on, and the moves that a player can make on it.
+import ./letters { Letter }
+import ./lexicon
+import ./margin { Initial, Margin }
+import ./puzzle { Line, Puzzle }
+import ./span { Span }
+
+pub type Refusal = inked(ending: Text) | used_twice(Letter) | cut_in_two(Letter) | out_of_gold
+
+pub type Sheet {
+  pub readonly puzzle: Puzzle,
+  pub readonly lines: List<Line>,
+  pub readonly margin: Margin,
+}
+  // No line is ever lost or repeated.
+  claim is_permutation(@lines, @puzzle.lines)
+  claim @lines.size == @puzzle.lines.size and @margin.letters.size == @lines.size
+  // Inked lines never move.
+  claim every row, line in @puzzle.lines {
+    if line.is_inked { @lines[row] == line }
+  }
+  // No more gold is ever spent than the page allows.
+  claim @margin.gold_used() <= @puzzle.allowance
+
+pub fn Sheet.new(puzzle: Puzzle) -> Sheet {
+  claim result.puzzle == puzzle and result.lines == puzzle.lines
+
+  Sheet { puzzle, lines: puzzle.lines, margin: Margin(puzzle.lines.size) }
+}
+
+// Two lines change places. The initials stay where they are.
+pub fn Sheet.swap(edit self, one: Size, other: Size) {
+  require one < @lines.size and other < @lines.size
+  claim fails == (old @lines[one].is_inked or old @lines[other].is_inked)
+  claim if fails { identical(self, old self) }
+  claim if succeeds {
+    @lines[one] == old @lines[other] and @lines[other] == old @lines[one]
+  }
+
+  claim every row, line in old @lines { row == one or row == other or @lines[row] == line }
+  claim identical(self, Sheet { ..old self, lines: @lines })
+
+  for row in [one, other] {
+    if @lines[row].is_inked { fail Refusal.inked(@lines[row].ending) }
+  }
+
+  @lines.swap(one, other)
+}
+
+// Puts a letter beside some rows, whether or not it makes words of them yet.
+pub fn Sheet.paint(edit self, letter: Letter, span: Span) {
+  require span.bottom < @lines.size
+  claim if fails { identical(self, old self) }
+  claim if succeeds {
+    every row in span.top..=span.bottom { @margin.letters[row] == letter }
+  }
+
+  claim identical(self, Sheet { ..old self, margin: @margin })
+
+  @margin = paid_for(@margin, letter, span, @puzzle.allowance)
+}
+
+// Makes an initial stand beside just these rows.
+pub fn Sheet.resize(edit self, letter: Letter, span: Span) {
+  require span.bottom < @lines.size
+  claim if fails { identical(self, old self) }
+  claim if succeeds {
+    every row, it in @margin.letters { (it == letter) == span.has(row) }
+  }
+
+  claim identical(self, Sheet { ..old self, margin: @margin })
+
+  @margin = paid_for(@margin.without(letter), letter, span, @puzzle.allowance)
+}
+
+fn paid_for(margin: Margin, letter: Letter, span: Span, allowance: Int) -> Margin {
+  require span.bottom < margin.letters.size
+
+  painted = margin.painted(letter, span) catch repeated {
+    if repeated.letter == letter { fail Refusal.used_twice(letter) }
+    fail Refusal.cut_in_two(repeated.letter)
+  }
+
+  if painted.gold_used() > allowance { fail Refusal.out_of_gold }
+  painted
+}
+
+// Takes an initial off the page, which gives its gold back.
+pub fn Sheet.scrape(edit self, letter: Letter) {
+  claim not @margin.letters.has(letter)
+  claim identical(self, Sheet { ..old self, margin: @margin })
+
+  @margin = @margin.without(letter)
+}
+
+pub fn Sheet.gold_left(self) -> Int {
+  claim 0 <= result <= @puzzle.allowance
+
+  @puzzle.allowance - @margin.gold_used()
+}
+
+// Whether a row has an initial, and makes a built-in word with it.
+pub fn Sheet.reads(self, row: Size) -> Bool {
+  letter = @margin.letters[row] else return false
+  lexicon.is_word(letter, @lines[row].ending)
+}
+
+// A group is finished, and gilded, when its initial completes every line beside it.
+pub fn Sheet.is_finished(self, initial: Initial) -> Bool {
+  for row in initial.span.top..=initial.span.bottom {
+    if not @reads(row) { return false }
+  }
+
+  true
+}
+
+// The other rules hold for every Sheet, so any words at all will win.
+pub fn Sheet.is_won(self) -> Bool {
+  claim result == every row, line in @lines {
+    any letter in Letter.all {
+      @margin.letters[row] == letter and lexicon.is_word(letter, line.ending)
+    }
+  }
+
+  for row in 0..@lines.size {
+    if not @reads(row) { return false }
+  }
+
+  true
+}
