@@ -91,6 +91,9 @@ pub fn Margin.without(self, letter: Letter) -> Margin {
   claim result.gold_used() <= @gold_used()
 
   letters = @letters.map(it => if it == letter { none } else { it })
-  prove every other in Letter.all { if letters.has(other) { @letters.has(other) } }
+  prove every other in Letter.all {
+    if letters.has(other) { @letters.has(other) }
+  }
+
   Margin { letters }
 }
