@@ -2,7 +2,6 @@
 // from a seed, so that they stay the same when words are added.
 import ./puzzle { Puzzle }
 
-// `advice` is shown until the player makes a move.
 pub data Entry { title: Text, advice: Text, puzzle: Puzzle }
 
 pub const entries: List<Entry> = [

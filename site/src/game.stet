@@ -1,0 +1,120 @@
+// What each of the player's gestures means. The sheet has the last word on whether it's allowed.
+import extra/undo
+import ./letters { Letter }
+import ./margin { Initial }
+import ./sheet { Refusal, Sheet }
+import ./span { Span }
+
+pub type Selection = nothing | line(Size) | margin(Span)
+
+// Something to tell the player about their last gesture.
+pub type Notice = refused(Refusal) | nowhere_to_paint
+
+pub type Game {
+  pub readonly sheet: Sheet,
+  pub readonly selection: Selection = :nothing,
+  pub readonly notice: Notice? = none,
+  history: undo.History<Sheet> = undo.History<Sheet>.new(),
+}
+
+// If there's only one leaf, its initial has to stand beside every line, so those start out marked.
+pub fn Game.new(sheet: Sheet) -> Game {
+  var game = Game { sheet }
+  if sheet.puzzle.allowance == 1 and not sheet.is_won() {
+    game.select(:margin(Span.between(0, sheet.lines.size - 1)))
+  }
+
+  game
+}
+
+pub fn Game.select(edit self, selection: Selection) {
+  @selection = selection
+  @notice = none
+}
+
+// The first tap picks a line up, and the second says where it goes.
+pub fn Game.tap_line(edit self, row: Size) {
+  line = @sheet.lines[row]
+  if line.is_inked {
+    @notice = :refused(:inked(line.ending))
+  } else if @selection is :line(other) {
+    @swap(other, row)
+  } else {
+    @select(:line(row))
+  }
+}
+
+pub fn Game.swap(edit self, one: Size, other: Size) {
+  @make_move(:nothing, sheet => sheet.swap(one, other))
+}
+
+// A tap selects an initial or marks a bare row, and a second tap marks the bare rows in between.
+pub fn Game.tap_margin(edit self, row: Size) {
+  var span = @sheet.margin.initial_at(row)?.span else Span.at(row)
+  if @selection is :margin(marked) {
+    if marked.has(row) { return @select(:nothing) }
+
+    joined = Span { top: min(marked.top, row), bottom: max(marked.bottom, row) }
+    if @initials_in(joined).is_empty() { span = joined }
+  }
+
+  @select(:margin(span))
+}
+
+pub fn Game.choose(edit self, letter: Letter) {
+  span = match @selection {
+    :margin(marked) => marked
+    :line(row) => Span.at(row)
+    :nothing => {
+      @notice = :nowhere_to_paint
+      return
+    }
+  }
+
+  @make_move(:margin(span), sheet => sheet.paint(letter, span))
+
+  // The letter may have joined an initial that was already there.
+  if @notice is none and @selection is :margin(_) and @sheet.margin.span_of(letter) is some(whole) {
+    @selection = :margin(whole)
+  }
+}
+
+pub fn Game.selected_initials(self) -> List<Initial> {
+  if @selection is :margin(span) { @initials_in(span) } else { [] }
+}
+
+fn Game.initials_in(self, span: Span) -> List<Initial> {
+  @sheet.margin.initials().filter(it => it.span.top <= span.bottom and span.top <= it.span.bottom)
+}
+
+pub fn Game.scrape(edit self) {
+  initials = @selected_initials()
+  if initials.is_empty() { return }
+
+  @make_move(:nothing, sheet => {
+    for initial in initials { sheet.scrape(initial.letter) }
+  })
+}
+
+pub fn Game.start_over(edit self) { @make_move(:nothing, sheet => sheet = Sheet(sheet.puzzle)) }
+
+pub fn Game.is_untouched(self) -> Bool { @sheet == Sheet(@sheet.puzzle) }
+
+pub fn Game.can_undo(self) -> Bool { @history.can_undo() }
+
+pub fn Game.undo(edit self) {
+  @history.undo(edit @sheet)
+  @select(:nothing)
+}
+
+// A move that's refused keeps the selection, so that the player can try something else there.
+fn Game.make_move(edit self, selection: Selection, move: fn(edit Sheet) fails Refusal) {
+  var sheet = @sheet
+  move(edit sheet) catch refusal {
+    @notice = :refused(refusal)
+    return
+  }
+
+  if sheet != @sheet { @history.record(replace(edit @sheet, sheet)) }
+  @select(if @sheet.is_won() { :nothing } else { selection })
+}

@@ -1,0 +1,74 @@
+import ./margin { sketch }
+import ./puzzle { Puzzle }
+
+fn fresh_game() -> Game { Game(Sheet(Puzzle.read("RAIN UILL *LOW *RAVE ROOM", 2))) }
+
+fn Game.paint(edit self, letter: Letter, top: Size, bottom: Size) {
+  @select(:margin(Span { top, bottom }))
+  @choose(letter)
+}
+
+test "two taps swap two lines, and a tap on ink between them is turned down" {
+  var game = fresh_game()
+  game.tap_line(0)
+  game.tap_line(2)
+  expect game.notice == :refused(:inked("LOW")) and game.selection == :line(0)
+  game.tap_line(1)
+  expect game.sheet.lines[0].ending == "UILL" and game.sheet.lines[1].ending == "RAIN"
+  expect game.notice is none and game.selection == :nothing
+}
+
+test "tapping a line twice puts it down, and leaves nothing to undo" {
+  var game = fresh_game()
+  game.tap_line(0)
+  game.tap_line(0)
+  expect game.selection == :nothing and not game.can_undo()
+}
+
+test "two taps in the margin mark the rows between them, unless an initial is in the way" {
+  var game = fresh_game()
+  game.tap_margin(3)
+  game.tap_margin(1)
+  expect game.selection == :margin(Span.between(1, 3))
+  game.choose(:b)
+  game.tap_margin(0)
+  game.tap_margin(4)
+  expect game.selection == :margin(Span.at(4))
+  game.tap_margin(2)
+  expect game.selection == :margin(Span.between(1, 3))
+  game.tap_margin(2)
+  expect game.selection == :nothing
+}
+
+test "choosing the letter of a neighboring initial makes that one taller" {
+  var game = fresh_game()
+  game.paint(:b, 2, 3)
+  game.tap_line(4)
+  game.choose(:b)
+  expect sketch(game.sheet.margin) == "..BBB" and game.selection == :margin(Span.between(2, 4))
+  game.choose(:g)
+  expect sketch(game.sheet.margin) == "..GGG"
+}
+
+test "a letter needs somewhere to go" {
+  var game = fresh_game()
+  game.choose(:b)
+  expect game.notice == :nowhere_to_paint and game.is_untouched()
+}
+
+test "scraping and starting over can both be undone, but a refused move isn't a step" {
+  var game = fresh_game()
+  game.paint(:b, 2, 3)
+  game.paint(:b, 0, 0)
+  expect game.notice == :refused(:used_twice(:b))
+  game.tap_margin(2)
+  game.scrape()
+  expect game.is_untouched()
+  game.undo()
+  game.start_over()
+  expect game.is_untouched()
+  game.undo()
+  expect sketch(game.sheet.margin) == "..BB."
+  game.undo()
+  expect game.is_untouched() and not game.can_undo()
+}
