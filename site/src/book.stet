@@ -6,7 +6,7 @@ pub data Entry { title: Text, advice: Text, puzzle: Puzzle }
 
 pub const entries: List<Entry> = [
   entry(
-    "One Golden Initial",
+    "Here Begins the Book",
     1,
     "RAIN LOW RAVE",
     "Each of these words has lost its first letter. Which one letter would complete all three?",

@@ -25,7 +25,7 @@ pub type Sheet {
 pub fn Sheet.new(puzzle: Puzzle) -> Sheet {
   claim result.puzzle == puzzle and result.lines == puzzle.lines
 
-  Sheet { puzzle, lines: puzzle.lines, margin: Margin(puzzle.lines.size) }
+  Sheet { puzzle: copy puzzle, lines: copy puzzle.lines, margin: Margin(puzzle.lines.size) }
 }
 
 // Two lines change places. The initials stay where they are.

@@ -1,0 +1,62 @@
+// The illuminator's supplies and tools, which lie beside the parchment.
+import icons { Icon }
+import ../art/geometry { Frame }
+import ../art/pen
+import ../art/versals
+import ../game { Game }
+import ../letters { Letter }
+import ../sheet { Sheet }
+import ../wording
+
+pub view Gold(sheet: Sheet) {
+  <div class="gold">
+    for leaf in 0..sheet.puzzle.allowance {
+      <span class="leaf" class.spent={leaf >= sheet.gold_left()}></span>
+    }
+    <p>{wording.gold(sheet)}</p>
+  </div>
+}
+
+pub view Alphabet(edit game: Game) {
+  <div class="alphabet" role="group" aria-label="Initials">
+    for letter in Letter.all {
+      <button
+        class="plain"
+        class.used={@game.sheet.margin.letters.has(letter)}
+        aria-label={letter.capital()}
+        on.click={@game.choose(letter)}
+      >
+        <Versal letter={letter}/>
+      </button>
+    }
+    <button
+      class="plain scrape"
+      aria-label="Scrape away the initial"
+      title="Scrape away the initial"
+      disabled={@game.selected_initials().is_empty()}
+      on.click={@game.scrape()}
+    >
+      <Icon name={icons.eraser}/>
+    </button>
+  </div>
+}
+
+const square = Frame { left: 0.0, top: 0.0, width: 100.0, height: 100.0 }
+
+// One capital, at the size of the text around it.
+pub view Versal(letter: Letter) {
+  <svg class="versal" viewBox="-4 -4 108 108" aria-hidden="true">
+    <path d={pen.path(versals.strokes(letter), square)}/>
+  </svg>
+}
+
+pub view Tools(edit game: Game) {
+  <div class="tools">
+    <button disabled={not @game.can_undo()} on.click={@game.undo()}>
+      <Icon name={icons.undo_2}/>"Undo"
+    </button>
+    <button disabled={@game.is_untouched()} on.click={@game.start_over()}>
+      <Icon name={icons.rotate_ccw}/>"Start over"
+    </button>
+  </div>
+}

@@ -1,0 +1,46 @@
+// The initials, as they're drawn in the parchment's SVG.
+import ../art/geometry { Frame }
+import ../art/layout { letter_frame }
+import ../art/pen
+import ../art/versals
+import ../letters { Letter }
+
+// Until its group is finished, an initial is only drawn in outline.
+pub view Sketch(letter: Letter, panel: Frame) {
+  <g class="initial sketch" data-letter={letter.capital()}>
+    <Box frame={panel} class="ground"/>
+    <path class="letter" d={pen.path(versals.strokes(letter), letter_frame(panel))}/>
+  </g>
+}
+
+pub view Gilded(letter: Letter, panel: Frame) {
+  live outline = pen.path(versals.strokes(letter), letter_frame(panel))
+
+  <g class="initial gilded pigment-{Int(letter) % 4}" data-letter={letter.capital()}>
+    <Box frame={panel} class="ground"/>
+    <Box frame={panel.inset(3.0, 3.0)} class="tracery"/>
+    <Box frame={panel.inset(1.0, 1.0)} class="edging"/>
+    <path class="letter" d={@outline}/>
+  </g>
+}
+
+pub view Box(frame: Frame, ...rect) {
+  <rect x={frame.left} y={frame.top} width={frame.width} height={frame.height} .../>
+}
+
+// The gradients and patterns that the style sheets refer to. They're drawn once, for every SVG.
+pub view Paints() {
+  <svg class="paints" aria-hidden="true">
+    <linearGradient id="gold" x1="0" y1="0" x2="1" y2="1">
+      <stop offset="0" stop-color="#fff1b0"/>
+      <stop offset="0.25" stop-color="#e9b93a"/>
+      <stop offset="0.48" stop-color="#ffe891"/>
+      <stop offset="0.7" stop-color="#cf9722"/>
+      <stop offset="1" stop-color="#f3cf62"/>
+    </linearGradient>
+    <pattern id="tracery" width="14" height="14" patternUnits="userSpaceOnUse">
+      <path d="M0 7L7 0L14 7L7 14Z" fill="none" stroke="white" stroke-width="0.5"/>
+      <circle cx="7" cy="7" r="1.1" fill="white"/>
+    </pattern>
+  </svg>
+}

@@ -1,0 +1,39 @@
+// The page that's being illuminated: a picture, with the rows' buttons laid over it.
+import ../art/layout { Layout, head_height, initials_right, page_width, text_left, text_right }
+import ../game { Game }
+import ../sheet { Sheet }
+import ./initials { Gilded, Sketch }
+import ./rows { Rows }
+
+pub view Parchment(edit game: Game, title: Str) {
+  live page_layout = Layout { rows: @game.sheet.lines.size }
+
+  <section
+    class="parchment"
+    aria-label="The page"
+    style.--page-width={page_width}
+    style.--page-height={@page_layout.height()}
+    style.--head-height={head_height}
+    style.--row-height={@page_layout.row_height()}
+    style.--text-left={text_left}
+    style.--text-right={text_right}
+    style.--initials-right={initials_right}
+  >
+    <Picture sheet={@game.sheet} page_layout={@page_layout}/>
+    <h2>{title}</h2>
+    <Rows game={edit @game}/>
+  </section>
+}
+
+view Picture(sheet: Sheet, page_layout: Layout) {
+  <svg viewBox="0 0 {page_width} {page_layout.height()}" aria-hidden="true">
+    for initial in sheet.margin.initials() {
+      panel = page_layout.panel(initial.span)
+      if sheet.is_finished(initial) {
+        <Gilded letter={initial.letter} panel={panel}/>
+      } else {
+        <Sketch letter={initial.letter} panel={panel}/>
+      }
+    }
+  </svg>
+}

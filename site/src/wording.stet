@@ -1,0 +1,65 @@
+// What the page says to the player.
+import ./game { Game, Notice }
+import ./sheet { Sheet }
+import ./span { Span }
+
+pub fn status(game: Game) -> Text {
+  if game.notice is some(notice) { return explain(notice) }
+
+  match game.selection {
+    :line(row) => "Choose the line that {game.sheet.lines[row].ending} should change places with."
+    :margin(span) if game.selected_initials().is_empty() => invite(span)
+    else => progress(game.sheet)
+  }
+}
+
+fn invite(span: Span) -> Text {
+  if span.height() == 1 {
+    "Choose a letter for {span.in_words()}, or mark another row to make it taller."
+  } else {
+    "Choose a letter for {span.in_words()}."
+  }
+}
+
+fn explain(notice: Notice) -> Text {
+  match notice {
+    :nowhere_to_paint => "First mark the margin, beside the lines that the letter is for."
+    :refused(:inked(ending)) => "{ending} is already inked, so it can't move."
+    :refused(:used_twice(letter)) =>
+      "{letter.capital()} is already on the page, and no initial can be used twice."
+    :refused(:cut_in_two(letter)) => "That would cut the {letter.capital()} in two."
+    :refused(:out_of_gold) => "There's no gold left. Make an initial taller, or scrape one away."
+  }
+}
+
+fn progress(sheet: Sheet) -> Text {
+  if sheet.is_won() { return "Every line makes a word. The page is finished!" }
+
+  for row in 0..sheet.lines.size {
+    if word_at(sheet, row) is some(word) and not sheet.reads(row) {
+      return "{word} isn't in the word list. Swap that line, or change its initial."
+    }
+  }
+
+  bare = sheet.margin.letters.count(letter => letter is none)
+  if bare == sheet.lines.size {
+    return "Mark the margin beside some lines, then choose a letter."
+  }
+
+  needing = bare.with_noun("line still needs", "lines still need")
+  if sheet.gold_left() == 0 {
+    "{needing} an initial, and the gold is all used."
+  } else {
+    "{needing} an initial."
+  }
+}
+
+// What a row spells with its initial, whether or not that's a word.
+pub fn word_at(sheet: Sheet, row: Size) -> Text? {
+  letter = try sheet.margin.letters[row]
+  letter.capital() + sheet.lines[row].ending
+}
+
+pub fn gold(sheet: Sheet) -> Text {
+  "{sheet.gold_left()} of {sheet.puzzle.allowance.with_noun("leaf", "leaves")} of gold left"
+}

@@ -1,0 +1,81 @@
+.desk {
+  grid-area: desk;
+  display: grid;
+  gap: 0.8rem;
+  padding-top: 1.1rem;
+  border-top: 1px solid #ffffff22;
+}
+
+.desk p { margin: 0 }
+
+.gold { display: flex; align-items: center; gap: 0.45rem }
+.gold p { margin-left: 0.3rem; color: var(--candle-dim); font-size: 0.9rem }
+
+.gold .leaf {
+  flex: none;
+  width: 1.75rem;
+  height: 1.75rem;
+  background: var(--gold-leaf);
+  box-shadow: 0 0 14px #e9bf4f55;
+  rotate: -4deg;
+  transition: box-shadow 0.4s, rotate 0.4s;
+}
+
+.gold .leaf:nth-child(even) { rotate: 5deg }
+.gold .leaf.spent { background: none; border: 1px dashed #e9bf4f77; box-shadow: none; rotate: 0deg }
+
+/* It has room for its longest message, so that the letters below it don't jump. */
+.status-line { display: flex; align-items: center; min-height: 2.7em; line-height: 1.3 }
+.status-line.notice { color: #ffc9a8 }
+
+.alphabet { display: grid; grid-template-columns: repeat(7, 1fr); gap: 5px }
+
+.alphabet button {
+  display: grid;
+  place-items: center;
+  height: 2.75rem;
+  padding: 0;
+  font-size: 1.6rem;
+  color: var(--candle);
+  background: #ffffff10;
+  border: 1px solid #ffffff1c;
+  border-radius: var(--radius);
+  transition: background 0.15s, color 0.15s;
+}
+
+.alphabet button:enabled:hover { color: var(--gold); background: #ffffff22 }
+.alphabet button.used:enabled { color: var(--ink); background: var(--gold-leaf) }
+.alphabet .scrape { grid-column: span 2; font-size: 1.2rem }
+.alphabet .scrape:disabled { opacity: 0.35 }
+
+.tools { display: flex; gap: 5px }
+
+.tools button {
+  flex: auto;
+  padding-inline: 0.4rem;
+  font-size: 0.88rem;
+  color: var(--candle);
+  background: none;
+  border-color: #ffffff2e;
+}
+
+.tools button:enabled:hover { background: #ffffff14 }
+
+@media (max-width: 799px) {
+  .desk {
+    position: sticky;
+    bottom: 0;
+    z-index: 5;
+    gap: 5px;
+    margin: 10px -8px 0;
+    padding: 7px 8px 8px;
+    background: var(--night);
+  }
+
+  .gold .leaf { width: 1rem; height: 1rem }
+  .status-line { font-size: 0.88rem; min-height: 2.6em }
+  .alphabet { grid-template-columns: repeat(9, 1fr); gap: 3px }
+  .alphabet button { height: 2.1rem; font-size: 1.25rem }
+  .alphabet .scrape { grid-column: auto; font-size: 1rem }
+  .tools button { min-height: 2.1rem; font-size: 0.8rem }
+}
