@@ -87,3 +87,17 @@ test "scraping gives the gold back, and Undo and Start over do what they say" {
   tab.click("Start over")
   expect endings(tab) == "UILL REAM UEST RAGON UILT AWN" and not is_gilded(tab, "Q")
 }
+
+test "vines grow round a finished group and go when it's spoiled, and a won page gets a border" {
+  tab = open_page("3")
+  expect tab.count(css(".vine")) == 0
+  paint(tab, "Q", 1, 1)
+  expect tab.count(css(".vine")) == 1 and tab.count(css(".petals")) == 2
+  expect tab.count(css(".gilded .flake")) > 0
+  swap(tab, "UILL", "AWN")
+  expect tab.count(css(".vine")) == 0 and tab.count(css(".flake")) == 0
+
+  first = open_page("1")
+  first.click("B")
+  expect first.count(css(".vine")) == 2
+}

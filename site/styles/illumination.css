@@ -14,3 +14,44 @@
 .gilded .tracery { fill: url(#tracery); opacity: 0.3 }
 .gilded .edging { fill: none; stroke: url(#gold); stroke-width: 3 }
 .gilded .letter { fill: url(#gold); stroke: #2a1703; stroke-width: 2.2 }
+
+/* First the ground is painted, then the leaf falls on the letter, and then it's burnished. */
+.gilded .ground, .gilded .tracery, .gilded .edging { animation: appear 0.6s backwards }
+.gilded .letter { animation: gild 0.8s 0.45s backwards }
+.gilded .gleam { fill: #fffbe6; opacity: 0; animation: gleam 1.1s 1.1s }
+
+.flake {
+  fill: url(#gold);
+  opacity: 0;
+  animation: settle 1.1s var(--delay) ease-out;
+}
+
+.underdrawing { fill: none; stroke: var(--lead); stroke-width: 0.7; opacity: 0.38 }
+
+.stem {
+  fill: none;
+  stroke: #3f5f2c;
+  stroke-width: 1.5;
+  stroke-linecap: round;
+  stroke-linejoin: round;
+  stroke-dasharray: 1 2;
+  animation: creep 0.7s var(--delay) ease-out backwards;
+}
+
+.sprout { stroke: #2a1703; stroke-width: 0.6; animation: unfurl 0.5s var(--delay) ease-out backwards }
+.ivy, .petals { fill: var(--pigment) }
+.bezant, .pigment-1 > .ivy, .pigment-3 > .ivy { fill: url(#gold) }
+.pigment-0 > .petals { fill: var(--vermilion) }
+.pigment-3 > .petals { fill: var(--lapis) }
+
+@keyframes appear { from { opacity: 0 } }
+@keyframes gild { from { fill-opacity: 0 } }
+@keyframes gleam { 35% { opacity: 0.7 } }
+@keyframes creep { from { stroke-dashoffset: 1.05 } }
+@keyframes unfurl { from { scale: 0; rotate: -50deg } 70% { scale: 1.18 } }
+
+@keyframes settle {
+  from { opacity: 0; translate: var(--drift) -80px; rotate: var(--spin); scale: 1.5 0.7 }
+  25%, 70% { opacity: 1 }
+  75%, to { translate: 0 0; rotate: 0deg; scale: 1 }
+}

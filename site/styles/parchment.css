@@ -18,7 +18,7 @@
 }
 
 .parchment > * { --unit: calc(100cqw / var(--page-width)) }
-.parchment > svg { display: block; width: 100%; height: auto }
+.parchment > svg { position: relative; z-index: 1; display: block; width: 100%; height: auto; overflow: visible; pointer-events: none }
 
 .parchment h2 {
   position: absolute;
@@ -77,6 +77,7 @@
 
 .mark {
   position: absolute;
+  z-index: 2;
   top: calc(var(--row) * var(--top));
   width: var(--margin);
   height: calc(var(--row) * var(--rows));

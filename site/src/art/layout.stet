@@ -7,7 +7,7 @@ pub const text_left = 86.0
 pub const text_right = 398.0
 pub const initials_right = 204.0
 pub const head_height = 104.0
-const foot_height = 84.0
+const foot_height = 88.0
 
 pub data Layout { rows: Size }
 

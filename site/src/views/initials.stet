@@ -1,4 +1,5 @@
 // The initials, as they're drawn in the parchment's SVG.
+import ../art/flakes
 import ../art/geometry { Frame }
 import ../art/layout { letter_frame }
 import ../art/pen
@@ -21,7 +22,24 @@ pub view Gilded(letter: Letter, panel: Frame) {
     <Box frame={panel.inset(3.0, 3.0)} class="tracery"/>
     <Box frame={panel.inset(1.0, 1.0)} class="edging"/>
     <path class="letter" d={@outline}/>
+    <path class="gleam" d={@outline}/>
+    <Flakes panel={letter_frame(panel)} seed={Int(letter)}/>
   </g>
+}
+
+// Scraps of gold leaf, which drift down onto a letter and melt into it.
+view Flakes(panel: Frame, seed: Int) {
+  for index, flake in flakes.scatter(panel, seed) key index {
+    <g transform="translate({flake.at.x} {flake.at.y})">
+      <path
+        class="flake"
+        d="M-8 -6L-1 -8L8 -7L6 1L8 7L-2 6L-7 8L-6 0Z"
+        style.--drift="{flake.drift}px"
+        style.--spin="{flake.spin}deg"
+        style.--delay="{flake.delay}s"
+      />
+    </g>
+  }
 }
 
 pub view Box(frame: Frame, ...rect) {

@@ -1,8 +1,10 @@
 // The page that's being illuminated: a picture, with the rows' buttons laid over it.
 import ../art/layout { Layout, head_height, initials_right, page_width, text_left, text_right }
+import ../art/vines
 import ../game { Game }
 import ../sheet { Sheet }
 import ./initials { Gilded, Sketch }
+import ./ivy { Ivy, Underdrawing }
 import ./rows { Rows }
 
 pub view Parchment(edit game: Game, title: Str) {
@@ -26,10 +28,17 @@ pub view Parchment(edit game: Game, title: Str) {
 }
 
 view Picture(sheet: Sheet, page_layout: Layout) {
+  live finished = sheet.margin.initials().filter(initial => sheet.is_finished(initial))
+
   <svg viewBox="0 0 {page_width} {page_layout.height()}" aria-hidden="true">
-    for initial in sheet.margin.initials() {
+    <Underdrawing vine={vines.whole_frame(page_layout)}/>
+    for initial in @finished key (initial.letter, initial.span) {
+      <Ivy vine={vines.around(page_layout, initial.span)}/>
+    }
+    if sheet.is_won() { <Ivy vine={vines.border(page_layout)}/> }
+    for initial in sheet.margin.initials() key (initial.letter, initial.span) {
       panel = page_layout.panel(initial.span)
-      if sheet.is_finished(initial) {
+      if @finished.has(initial) {
         <Gilded letter={initial.letter} panel={panel}/>
       } else {
         <Sketch letter={initial.letter} panel={panel}/>
