@@ -61,6 +61,24 @@ pub fn Game.tap_margin(edit self, row: Size) {
   @select(:margin(span))
 }
 
+// The rows that a drag along the margin takes in. One that starts on an initial pulls an end of it.
+pub fn Game.swept(self, from: Size, to: Size) -> Span {
+  span = @sheet.margin.initial_at(from)?.span else return Span.between(from, to)
+  if to < span.top or (from == span.top and to <= span.bottom) {
+    Span { top: to, bottom: span.bottom }
+  } else if to > span.bottom or from == span.bottom {
+    Span { top: span.top, bottom: to }
+  } else {
+    span
+  }
+}
+
+pub fn Game.sweep(edit self, from: Size, to: Size) {
+  span = @swept(from, to)
+  letter = @sheet.margin.letters[from] else return @select(:margin(span))
+  @make_move(:margin(span), sheet => sheet.resize(letter, span))
+}
+
 pub fn Game.choose(edit self, letter: Letter) {
   span = match @selection {
     :margin(marked) => marked

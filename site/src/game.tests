@@ -72,3 +72,23 @@ test "scraping and starting over can both be undone, but a refused move isn't a 
   game.undo()
   expect game.is_untouched() and not game.can_undo()
 }
+
+test "a drag from an initial pulls the end that it reaches or starts at" {
+  var game = fresh_game()
+  game.paint(:b, 1, 3)
+  expect game.swept(2, 4) == Span.between(1, 4) and game.swept(1, 4) == Span.between(1, 4)
+  expect game.swept(3, 0) == Span.between(0, 3)
+  expect game.swept(1, 2) == Span.between(2, 3) and game.swept(3, 1) == Span.at(1)
+  expect game.swept(2, 3) == Span.between(1, 3)
+  expect game.swept(4, 0) == Span.between(0, 4)
+}
+
+test "an initial that's stretched over another takes its rows and frees its gold" {
+  var game = fresh_game()
+  game.paint(:b, 0, 0)
+  game.paint(:g, 2, 3)
+  game.sweep(0, 2)
+  expect sketch(game.sheet.margin) == "BBBG."
+  game.sweep(2, 3)
+  expect sketch(game.sheet.margin) == "BBBB." and game.sheet.gold_left() == 1
+}

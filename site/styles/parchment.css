@@ -60,6 +60,9 @@
 
 .rows button:focus-visible { outline: 2px solid var(--lapis); outline-offset: -2px }
 
+.margin:enabled, .line:enabled:not(.inked) .grip { touch-action: none }
+.margin:enabled:not(.bare) { cursor: ns-resize }
+
 /* A scribe left a blank box for each missing initial. */
 .margin.bare::before {
   content: "+";
@@ -81,12 +84,27 @@
   top: calc(var(--row) * var(--top));
   width: var(--margin);
   height: calc(var(--row) * var(--rows));
-  background: #e9bf4f22;
-  border: 2px solid #b9841c;
+  background: #23479b10;
+  border: 2px solid var(--lapis);
   border-radius: 3px;
   pointer-events: none;
   transition: top 0.1s, height 0.1s;
 }
+
+/* These tabs show that either end can be pulled. */
+.mark::before, .mark::after {
+  content: "";
+  position: absolute;
+  left: calc(50% - 15px);
+  width: 30px;
+  height: 9px;
+  background: #fff;
+  border: 2px solid var(--lapis);
+  border-radius: 5px;
+}
+
+.mark::before { top: -3px }
+.mark::after { bottom: -3px }
 
 /* A line that can move is on a slip of its own, and an inked one is written on the page itself. */
 .slip {
@@ -100,12 +118,18 @@
   background: #fffaeacc;
   border-radius: 2px;
   box-shadow: 0 1px 2px #5b3d1a55;
-  transition: background 0.6s, box-shadow 0.3s, color 0.6s;
+  translate: 0 calc(var(--row) * var(--shift));
+  transition: background 0.6s, box-shadow 0.3s, color 0.6s, translate 0.18s;
+  animation: slide 0.3s ease-out;
 }
+
+@keyframes slide { from { translate: 0 calc(var(--row) * var(--came-from)) } }
+
+.held .slip { z-index: 3; transition: none }
 
 .line:enabled { cursor: grab }
 .line.inked:enabled { cursor: not-allowed }
-.line[aria-pressed="true"] .slip { background: #fff; box-shadow: 0 0 0 2px #b9841c, 0 5px 12px #5b3d1a77 }
+.line[aria-pressed="true"] .slip, .held .slip { background: #fff; box-shadow: 0 0 0 2px var(--lapis), 0 5px 12px #5b3d1a77 }
 .inked .slip, .line:disabled .slip { color: var(--ink); background: none; box-shadow: none }
 
 .ending { font-size: calc(var(--unit) * 23); letter-spacing: 0.04em; line-height: 1 }
@@ -114,7 +138,7 @@
 
 .flower, .grip { display: grid; flex: none; place-items: center; font-size: calc(var(--unit) * 14) }
 .flower { color: var(--vermilion) }
-.grip { align-self: stretch; width: calc(var(--unit) * 18); color: var(--lead) }
+.grip { align-self: stretch; width: calc(var(--unit) * 24); color: var(--lead) }
 .inked .grip { color: var(--ink) }
 .line:disabled .grip { visibility: hidden }
 

@@ -1,35 +1,121 @@
 // Each row has two buttons: its place in the margin, and its line.
-import icons { Icon }
+import browser
+import page
+import extra/sortable/dragging
+import ../drag { Drag, Handle }
 import ../game { Game }
-import ../lexicon
-import ../sheet { Sheet }
 import ../span { Span }
-import ../wording
+import ./slip { Slip }
 
 pub view Rows(edit game: Game) {
-  live is_won = @game.sheet.is_won()
-  live marked: Span? = if @game.selection is :margin(span) { span } else { none }
+  var drag: Drag? = none
 
-  <div class="rows">
+  // The rows of the latest swap that was made by taps, whose lines slide past each other.
+  var exchanged: Span? = none
+
+  live pointer = dragging.drag<Handle>(
+    on.lift: lift(value),
+    on.follow: follow(),
+    on.drop: drop(),
+    on.cancel: @drag = none,
+  )
+
+  live marked: Span? = if @drag
+      is some(Drag { handle: :margin(from), row, has_left_row: true, .. }) {
+    @game.swept(from, row)
+  } else if @game.selection is :margin(span) {
+    span
+  } else {
+    none
+  }
+
+  task keep_up_with_drag {
+    run while @pointer.is_lifted
+
+    rows = document.element("div.rows")
+    @pointer.capture_in(rows)
+    var last_frame = await Window.next_frame()
+    loop {
+      now = await Window.next_frame()
+      @pointer.scroll_near_edges(rows, min(now - last_frame, 50.0))
+      last_frame = now
+      follow()
+    }
+  }
+
+  task call_off_drag {
+    run while @pointer.is_lifted
+
+    await Window.wait_for_key("Escape")
+    @drag = none
+    @pointer.stop()
+  }
+
+  fn lift(handle: Handle) {
+    @exchanged = none
+    @drag = Drag(handle)
+    follow()
+  }
+
+  fn follow() {
+    box = page.rect(".rows") else return
+    depth = (@pointer.pointer.y - box.y) / box.height
+    rows = @game.sheet.lines.size
+    if edit @drag is some(drag) { drag.move_to(depth, rows) }
+  }
+
+  fn drop() {
+    ended = @drag.take() else return
+    match ended.handle {
+      :line(from) if ended.has_left_row => @game.swap(from, ended.row)
+      :margin(from) if ended.has_left_row => @game.sweep(from, ended.row)
+
+      // A tap with an unsteady hand is still a tap.
+      :line(from) => tap_line(from)
+      :margin(from) => @game.tap_margin(from)
+    }
+  }
+
+  fn tap_line(row: Size) {
+    if @game.selection is :line(other) and not @game.sheet.lines[row].is_inked {
+      @exchanged = Span.between(other, row)
+    }
+
+    @game.tap_line(row)
+  }
+
+  <div class="rows" on.touchmove={if @pointer.is_lifted { event.prevent_default() }}>
     <ol>
-      for row in 0..@game.sheet.lines.size {
+      for row, line in @game.sheet.lines key row {
         <li>
           <button
             class="plain margin"
             class.bare={@game.sheet.margin.letters[row] is none}
             aria-label="Margin of line {row + 1}"
             aria-pressed={@marked is some(span) and span.has(row)}
-            disabled={@is_won}
+            disabled={@game.sheet.is_won()}
+            on.pointerdown={
+              if not @game.sheet.is_won() {
+                @pointer.begin(:margin(row), event.handle, on_handle: true)
+              }
+            }
             on.click={@game.tap_margin(row)}
           ></button>
           <button
             class="plain line"
-            class.inked={@game.sheet.lines[row].is_inked}
+            class.inked={line.is_inked}
+            class.held={@drag?.handle == :line(row)}
             aria-pressed={@game.selection == :line(row)}
-            disabled={@is_won}
-            on.click={@game.tap_line(row)}
+            disabled={@game.sheet.is_won()}
+            style.--shift={@drag.map(drag => drag.shift(row, line.is_inked)) else 0.0}
+            style.--came-from={distance_come(@exchanged, row)}
+            on.pointerdown={
+              if line.is_inked or @game.sheet.is_won() { return }
+              @pointer.begin(:line(row), event.handle, on_handle: event.x > 0.8 * event.width)
+            }
+            on.click={tap_line(row)}
           >
-            <Slip sheet={@game.sheet} row={row}/>
+            <Slip key={line.ending} sheet={@game.sheet} row={row}/>
           </button>
         </li>
       }
@@ -40,31 +126,7 @@ pub view Rows(edit game: Game) {
   </div>
 }
 
-// A line's ending, with what's known about it.
-view Slip(sheet: Sheet, row: Size) {
-  live line = sheet.lines[row]
-  live word = wording.word_at(sheet, row)
-
-  <span
-    class="slip"
-    class.reads={sheet.reads(row)}
-    class.wrong={@word is not none and not sheet.reads(row)}
-  >
-    <span class="ending">{@line.ending}</span>
-    if lexicon.takes_one_letter(@line.ending) {
-      <span class="flower" role="img" aria-label="takes only one letter">
-        <Icon name={icons.flower}/>
-      </span>
-    }
-    <span class="aside">
-      if @word is some(spelled) {
-        if sheet.reads(row) { {spelled.lower_ascii()} } else { "{spelled.lower_ascii()}?" }
-      }
-    </span>
-    if @line.is_inked {
-      <span class="grip" role="img" aria-label="inked"><Icon name={icons.pen_tool}/></span>
-    } else {
-      <span class="grip"><Icon name={icons.grip_vertical}/></span>
-    }
-  </span>
+fn distance_come(exchanged: Span?, row: Size) -> Int {
+  span = exchanged else return 0
+  if row == span.top { span.bottom - row } else if row == span.bottom { span.top - row } else { 0 }
 }

@@ -1,0 +1,91 @@
+import test_tabs { BrowserTab, css, wait }
+import ./app { endings, is_gilded, open_page, paint, status }
+
+with test_tabs
+
+fn line(number: Int) -> Text { css(".rows li:nth-child({number}) .line") }
+
+fn hold_over(tab: BrowserTab, from: Str, to: Str) {
+  tab.point_at(from, 20.0, 20.0)
+  tab.pointer_down()
+  tab.point_at(from, 30.0, 25.0)
+  tab.point_at(to, 20.0, 20.0)
+}
+
+fn drag(tab: BrowserTab, from: Str, to: Str) {
+  hold_over(tab, from, to)
+  tab.pointer_up()
+}
+
+test "a line that's dragged onto another changes places with it, unless that one is inked" {
+  tab = open_page("4")
+  drag(tab, line(1), line(6))
+  expect endings(tab) == "OAST IME ALLOW ERVE OOSE OTION URSE"
+  expect tab.count(css("[aria-pressed=true]")) == 0
+  drag(tab, line(4), line(3))
+  expect status(tab) == "ALLOW is already inked, so it can't move."
+  drag(tab, line(2), line(5))
+  expect endings(tab) == "OAST IME ALLOW ERVE OOSE OTION URSE"
+}
+
+test "Escape calls off a drag" {
+  tab = open_page("4")
+  hold_over(tab, line(1), line(6))
+  expect tab.count(css(".held")) == 1
+  tab.press("escape")
+  tab.pointer_up()
+  expect endings(tab) == "OTION IME ALLOW ERVE OOSE OAST URSE" and tab.count(css(".held")) == 0
+}
+
+test "a drag along the margin marks rows, and then resizes their initial" {
+  tab = open_page("4")
+  drag(tab, "Margin of line 4", "Margin of line 2")
+  expect status(tab) == "Choose a letter for lines 2 to 4."
+  tab.click("T")
+  expect not is_gilded(tab, "T")
+  drag(tab, "Margin of line 4", "Margin of line 3")
+  expect is_gilded(tab, "T")
+  drag(tab, "Margin of line 2", "Margin of line 1")
+  expect tab.texts(css(".aside")) == ["totion?", "time", "tallow", "", "", "", ""]
+}
+
+test "an initial is drawn beside just the lines that it serves" {
+  tab = open_page("4")
+  paint(tab, "N", 4, 5)
+  panel = tab.bounding_box(css(".gilded .ground"))
+  (first, last) = (tab.bounding_box(line(4)), tab.bounding_box(line(5)))
+  expect 0.0 < panel.y - first.y < 10.0
+  expect 0.0 < last.y + last.height - (panel.y + panel.height) < 10.0
+  expect 0.0 < first.x - (panel.x + panel.width) < 10.0
+}
+
+test "a finger can tap and sweep the margin, and drag a line by its grip" {
+  tab = test_tabs.open_blank_tab()
+  tab.add_touch_screen()
+  tab.resize(390, 844)
+  tab.visit("/?page=4")
+  tab.tap("Margin of line 2")
+  tab.tap("Margin of line 3")
+  expect status(tab) == "Choose a letter for lines 2 to 3."
+  tab.finger_down("Margin of line 4", 20.0, 20.0)
+  tab.finger_move("Margin of line 7", 20.0, 20.0)
+  tab.finger_up()
+  expect status(tab) == "Choose a letter for lines 4 to 7."
+
+  tab.finger_down(css(".rows li:nth-child(1) .grip"), 8.0, 15.0)
+  tab.finger_move(line(6), 100.0, 20.0)
+  tab.finger_up()
+  expect endings(tab) == "OAST IME ALLOW ERVE OOSE OTION URSE"
+}
+
+test "a press that wobbles but stays in its row is a tap" {
+  tab = open_page("4")
+  for target in ["Margin of line 4", "Margin of line 6"] {
+    tab.point_at(target, 10.0, 20.0)
+    tab.pointer_down()
+    tab.point_at(target, 40.0, 24.0)
+    tab.pointer_up()
+  }
+
+  expect status(tab) == "Choose a letter for lines 4 to 6."
+}
