@@ -9,6 +9,8 @@ import ./wording
 
 live open_folio = Folio.read(router.query("page") else "") else Folio.bound(1)
 
+var shows_gloss = false
+
 view Page() {
   <Paints/>
   <Scriptorium key={@open_folio.id()} open={@open_folio}/>
@@ -26,14 +28,14 @@ view Scriptorium(open: Folio) {
       <p class="caption">{open.caption()}</p>
       <p class="advice">{@entry.advice}</p>
     </div>
-    <Parchment game={edit @game} title={@entry.title}/>
+    <Parchment game={edit @game} title={@entry.title} shows_gloss={@shows_gloss}/>
     <div class="desk">
       <Gold sheet={@game.sheet}/>
       <p class="status-line" class.notice={@game.notice is not none} role="status">
         {wording.status(@game)}
       </p>
       <Alphabet game={edit @game}/>
-      <Tools game={edit @game}/>
+      <Tools game={edit @game} shows_gloss={edit @shows_gloss}/>
     </div>
   </main>
 }

@@ -101,3 +101,31 @@ test "vines grow round a finished group and go when it's spoiled, and a won page
   first.click("B")
   expect first.count(css(".vine")) == 2
 }
+
+test "each hint selects what it's about, so that one more tap follows it" {
+  tab = open_page("4")
+  paint(tab, "M", 1, 1)
+  tab.click("Hint")
+  expect status(tab) == "The page can't be finished with M. Scrape it away."
+  tab.click("Scrape away the initial")
+  paint(tab, "T", 2, 3)
+  tab.click("Hint")
+  expect status(tab) == "The T should stand beside just lines 1 to 3."
+  tab.click("T")
+  tab.click("Hint")
+  expect status(tab) == "Try N beside lines 4 to 7."
+  tab.click("N")
+  tab.click("Hint")
+  expect status(tab) == "Try swapping OTION with OAST."
+  tap_line(tab, "OAST")
+  expect is_gilded(tab, "T") and is_gilded(tab, "N")
+}
+
+test "the gloss lists the letters that each unfinished line takes" {
+  tab = open_page("1")
+  expect tab.count(css(".gloss")) == 0
+  tab.click("Gloss")
+  expect tab.texts(css(".gloss")) == ["B D G T", "A B F G P S", "B C D G T"]
+  tab.click("D")
+  expect tab.texts(css(".gloss")) == ["A B F G P S"]
+}

@@ -1,5 +1,6 @@
 // What each of the player's gestures means. The sheet has the last word on whether it's allowed.
 import extra/undo
+import ./hints { Hint }
 import ./letters { Letter }
 import ./margin { Initial }
 import ./sheet { Refusal, Sheet }
@@ -8,7 +9,7 @@ import ./span { Span }
 pub type Selection = nothing | line(Size) | margin(Span)
 
 // Something to tell the player about their last gesture.
-pub type Notice = refused(Refusal) | nowhere_to_paint
+pub type Notice = refused(Refusal) | nowhere_to_paint | hint(Hint)
 
 pub type Game {
   pub readonly sheet: Sheet,
@@ -112,6 +113,17 @@ pub fn Game.scrape(edit self) {
   @make_move(:nothing, sheet => {
     for initial in initials { sheet.scrape(initial.letter) }
   })
+}
+
+// A hint selects what it's about, and leaves the move to the player.
+pub fn Game.ask_for_hint(edit self) {
+  hint = hints.next_hint(@sheet) else return
+  @selection = match hint {
+    :dead_end(initial) | :clash(initial) | :place(initial) => :margin(initial.span)
+    :swap(row, _) => :line(row)
+  }
+
+  @notice = :hint(hint)
 }
 
 pub fn Game.start_over(edit self) { @make_move(:nothing, sheet => sheet = Sheet(sheet.puzzle)) }

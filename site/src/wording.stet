@@ -1,10 +1,11 @@
 // What the page says to the player.
 import ./game { Game, Notice }
+import ./hints { Hint }
 import ./sheet { Sheet }
 import ./span { Span }
 
 pub fn status(game: Game) -> Text {
-  if game.notice is some(notice) { return explain(notice) }
+  if game.notice is some(notice) { return explain(notice, game.sheet) }
 
   match game.selection {
     :line(row) => "Choose the line that {game.sheet.lines[row].ending} should change places with."
@@ -21,14 +22,26 @@ fn invite(span: Span) -> Text {
   }
 }
 
-fn explain(notice: Notice) -> Text {
+fn explain(notice: Notice, sheet: Sheet) -> Text {
   match notice {
+    :hint(hint) => advise(hint, sheet)
     :nowhere_to_paint => "First mark the margin, beside the lines that the letter is for."
     :refused(:inked(ending)) => "{ending} is already inked, so it can't move."
     :refused(:used_twice(letter)) =>
       "{letter.capital()} is already on the page, and no initial can be used twice."
     :refused(:cut_in_two(letter)) => "That would cut the {letter.capital()} in two."
     :refused(:out_of_gold) => "There's no gold left. Make an initial taller, or scrape one away."
+  }
+}
+
+fn advise(hint: Hint, sheet: Sheet) -> Text {
+  match hint {
+    :dead_end(it) => "The page can't be finished with {it.letter.capital()}. Scrape it away."
+    :clash(it) => "These initials can't all stay. Try scraping away the {it.letter.capital()}."
+    :place(it) if sheet.margin.letters.has(it.letter) =>
+      "The {it.letter.capital()} should stand beside just {it.span.in_words()}."
+    :place(it) => "Try {it.letter.capital()} beside {it.span.in_words()}."
+    :swap(one, other) => "Try swapping {sheet.lines[one].ending} with {sheet.lines[other].ending}."
   }
 }
 

@@ -56,10 +56,12 @@
   font-size: 0.88rem;
   color: var(--candle);
   background: none;
-  border-color: #ffffff2e;
+  border: 1px solid #ffffff2e;
+  box-shadow: none;
 }
 
 .tools button:enabled:hover { background: #ffffff14 }
+.tools button[aria-pressed="true"] { color: var(--gold); background: #e9bf4f22 }
 
 @media (max-width: 799px) {
   .desk {

@@ -151,6 +151,8 @@
   text-align: right;
 }
 
+.gloss { flex: 1; color: var(--lapis); font-size: calc(var(--unit) * 11.5); line-height: 1; text-align: right; white-space: normal }
+
 .wrong .aside { color: var(--vermilion) }
 
 @media (max-width: 799px) {

@@ -50,13 +50,23 @@ pub view Versal(letter: Letter) {
   </svg>
 }
 
-pub view Tools(edit game: Game) {
+pub view Tools(edit game: Game, edit shows_gloss: Bool) {
   <div class="tools">
     <button disabled={not @game.can_undo()} on.click={@game.undo()}>
       <Icon name={icons.undo_2}/>"Undo"
     </button>
     <button disabled={@game.is_untouched()} on.click={@game.start_over()}>
       <Icon name={icons.rotate_ccw}/>"Start over"
+    </button>
+    <button disabled={@game.sheet.is_won()} on.click={@game.ask_for_hint()}>
+      <Icon name={icons.lightbulb}/>"Hint"
+    </button>
+    <button
+      aria-pressed={@shows_gloss}
+      title="Show the letters that each ending takes"
+      on.click={@shows_gloss = not @shows_gloss}
+    >
+      <Icon name={icons.glasses}/>"Gloss"
     </button>
   </div>
 }

@@ -7,7 +7,7 @@ import ./initials { Gilded, Sketch }
 import ./ivy { Ivy, Underdrawing }
 import ./rows { Rows }
 
-pub view Parchment(edit game: Game, title: Str) {
+pub view Parchment(edit game: Game, title: Str, shows_gloss: Bool) {
   live page_layout = Layout { rows: @game.sheet.lines.size }
 
   <section
@@ -23,7 +23,7 @@ pub view Parchment(edit game: Game, title: Str) {
   >
     <Picture sheet={@game.sheet} page_layout={@page_layout}/>
     <h2>{title}</h2>
-    <Rows game={edit @game}/>
+    <Rows game={edit @game} shows_gloss={shows_gloss}/>
   </section>
 }
 

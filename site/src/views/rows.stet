@@ -7,7 +7,7 @@ import ../game { Game }
 import ../span { Span }
 import ./slip { Slip }
 
-pub view Rows(edit game: Game) {
+pub view Rows(edit game: Game, shows_gloss: Bool) {
   var drag: Drag? = none
 
   // The rows of the latest swap that was made by taps, whose lines slide past each other.
@@ -115,7 +115,7 @@ pub view Rows(edit game: Game) {
             }
             on.click={tap_line(row)}
           >
-            <Slip key={line.ending} sheet={@game.sheet} row={row}/>
+            <Slip key={line.ending} sheet={@game.sheet} row={row} shows_gloss={shows_gloss}/>
           </button>
         </li>
       }

@@ -3,8 +3,8 @@ import ../lexicon
 import ../sheet { Sheet }
 import ../wording
 
-// A line's ending, with what's known about it.
-pub view Slip(sheet: Sheet, row: Size) {
+// A line's ending, with what's known about it. The gloss lists the letters that would complete it.
+pub view Slip(sheet: Sheet, row: Size, shows_gloss: Bool) {
   live line = sheet.lines[row]
   live word = wording.word_at(sheet, row)
 
@@ -19,11 +19,17 @@ pub view Slip(sheet: Sheet, row: Size) {
         <Icon name={icons.flower}/>
       </span>
     }
-    <span class="aside">
-      if @word is some(spelled) {
-        if sheet.reads(row) { {spelled.lower_ascii()} } else { "{spelled.lower_ascii()}?" }
-      }
-    </span>
+    if shows_gloss and not sheet.reads(row) {
+      <span class="gloss">
+        {lexicon.letters_for(@line.ending).map(it => it.capital()).join(" ")}
+      </span>
+    } else {
+      <span class="aside">
+        if @word is some(spelled) {
+          if sheet.reads(row) { {spelled.lower_ascii()} } else { "{spelled.lower_ascii()}?" }
+        }
+      </span>
+    }
     if @line.is_inked {
       <span class="grip" role="img" aria-label="inked"><Icon name={icons.pen_tool}/></span>
     } else {
