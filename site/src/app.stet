@@ -1,24 +1,27 @@
-import router
 import ./folio { Folio }
 import ./game { Game }
-import ./sheet { Sheet }
+import ./shelf
 import ./views/desk { Alphabet, Gold, Tools, Versal }
 import ./views/initials { Paints }
 import ./views/parchment { Parchment }
 import ./wording
 
-live open_folio = Folio.read(router.query("page") else "") else Folio.bound(1)
-
 var shows_gloss = false
 
 view Page() {
   <Paints/>
-  <Scriptorium key={@open_folio.id()} open={@open_folio}/>
+  <Scriptorium key={shelf.open_folio.id()} open={shelf.open_folio}/>
 }
 
 view Scriptorium(open: Folio) {
   var entry = open.entry()
-  var game = Game(Sheet(@entry.puzzle))
+  var game = Game(shelf.so_far.resume(open, @entry.puzzle))
+
+  task save {
+    restart on @game.sheet
+
+    shelf.keep(open, @game.sheet)
+  }
 
   <main class="scriptorium dark">
     <header>

@@ -64,3 +64,5 @@ pub fn Folio.next(self) -> Folio? {
   :bound(number) = self else return none
   :bound(try PageNumber.of(number + 1))
 }
+
+pub fn bound_pages() -> List<Folio> { List.filled_by(book_size, index => Folio.bound(index + 1)) }
