@@ -3,6 +3,7 @@
 @import "./styles/desk.css";
 @import "./styles/parchment.css";
 @import "./styles/illumination.css";
+@import "./styles/dialogs.css";
 
 @palette { color: #d9a932; gray: warm }
 

@@ -1,4 +1,5 @@
 import test_tabs { css, open_tab }
+import time
 import ./app { endings, is_gilded, open_page, paint, swap }
 
 with test_tabs
@@ -35,4 +36,57 @@ test "damaged storage and an unknown page both lead to the first page" {
   tab.store(:local, "one-golden-initial", "[1, 2")
   tab.reload()
   expect endings(tab) == "RAIN LOW RAVE"
+}
+
+test "winning offers the next page, and the contents show what has been done" {
+  tab = open_tab("/")
+  expect not tab.is_visible("Turn the page")
+  tab.click("G")
+  expect tab.is_focused("Turn the page") and tab.is_disabled("Margin of line 1")
+  tab.click("Turn the page")
+  expect tab.address().ends_with("?page=2") and tab.is_disabled("Undo")
+  swap(tab, "ROOM", "IELD")
+
+  tab.click("Contents")
+  expect tab.count(css("ol.pages a")) == 15 and tab.is_visible("1 of 15 finished")
+  expect tab.attribute(css("a:has(.won)"), "href") == "?page=1"
+  expect tab.attribute(css("a .won"), "aria-label") == "finished with G"
+  expect tab.texts(css("a:has(small) .title")) == ["2. Neighbors"]
+  tab.click(css(".title", text: "4. Already Inked"))
+  expect tab.count(css("dialog")) == 0 and endings(tab) == "OTION IME ALLOW ERVE OOSE OAST URSE"
+  tab.back()
+  expect endings(tab) == "IELD EATHER RIDGE ROOM LADE LAME"
+}
+
+test "a loose leaf's address gives a friend the same page" {
+  tab = open_tab("/")
+  tab.click("Contents")
+  tab.click("Short")
+  expect tab.count(css(".ending")) == 8 and tab.is_visible("3 of 3 leaves of gold left")
+  expect endings(open_tab(tab.address(), browser: "friend")) == endings(tab)
+}
+
+test "the page of the day is today's" {
+  tab = test_tabs.open_blank_tab()
+  tab.set_time_zone("UTC")
+  tab.visit("/")
+  tab.click("Contents")
+  tab.click("The Page of the Day")
+  expect tab.texts(css(".caption")) == ["{time.date(Clock.now())}"]
+  expect tab.count(css(".ending")) == 11
+}
+
+test "the book only says that it has ended once every page is won" {
+  others = List.filled_by(13, index => "\"{index + 3}\": [\"b\"]").join(",")
+  tab = open_page("1")
+  tab.store(:local, "one-golden-initial", "\{\"winning_initials\": \{{others}}}")
+  tab.click("B")
+  expect not tab.is_visible("Here ends the book. You have illuminated every page.")
+  tab.click("Turn the page")
+  swap(tab, "ROOM", "IELD")
+  paint(tab, "W", 1, 2)
+  paint(tab, "B", 3, 6)
+  expect tab.is_visible("Here ends the book. You have illuminated every page.")
+  tab.click("Take a loose leaf")
+  expect tab.is_visible("A Loose Leaf")
 }

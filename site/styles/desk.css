@@ -48,6 +48,20 @@
 .alphabet .scrape { grid-column: span 2; font-size: 1.2rem }
 .alphabet .scrape:disabled { opacity: 0.35 }
 
+.colophon { display: grid; gap: 1rem; place-content: center; justify-items: center; min-height: calc(11rem + 15px); text-align: center }
+.colophon .won { font-size: 2.5rem; animation: appear 1s }
+
+.onward {
+  padding: 0.6rem 1.6rem;
+  color: var(--ink);
+  font-size: 1.1rem;
+  font-weight: 600;
+  background: var(--gold-leaf);
+  border: 0;
+}
+
+.onward:hover { filter: brightness(1.08) }
+
 .tools { display: flex; gap: 5px }
 
 .tools button {
@@ -79,5 +93,7 @@
   .alphabet { grid-template-columns: repeat(9, 1fr); gap: 3px }
   .alphabet button { height: 2.1rem; font-size: 1.25rem }
   .alphabet .scrape { grid-column: auto; font-size: 1rem }
+  .colophon { gap: 0.4rem; min-height: calc(6.3rem + 6px) }
+  .colophon .won { font-size: 1.5rem }
   .tools button { min-height: 2.1rem; font-size: 0.8rem }
 }

@@ -15,6 +15,17 @@
 .gilded .edging { fill: none; stroke: url(#gold); stroke-width: 3 }
 .gilded .letter { fill: url(#gold); stroke: #2a1703; stroke-width: 2.2 }
 
+.won { display: flex; gap: 0.18em }
+
+.tile {
+  display: grid;
+  padding: 0.16em;
+  background: var(--pigment);
+  border: max(1px, 0.05em) solid var(--gold);
+}
+
+.tile .versal { fill: url(#gold) }
+
 /* First the ground is painted, then the leaf falls on the letter, and then it's burnished. */
 .gilded .ground, .gilded .tracery, .gilded .edging { animation: appear 0.6s backwards }
 .gilded .letter { animation: gild 0.8s 0.45s backwards }

@@ -24,7 +24,20 @@ body {
   background: none;
 }
 
-.scriptorium > header { grid-area: header }
+.scriptorium > header { grid-area: header; display: grid; gap: 0.7rem }
+.scriptorium nav { display: flex; gap: 1.3rem }
+
+.scriptorium nav button {
+  padding: 0;
+  min-height: 1.8rem;
+  color: var(--candle-dim);
+  font-size: 0.92rem;
+  background: none;
+  border: 0;
+  box-shadow: none;
+}
+
+.scriptorium nav button:hover { color: var(--gold) }
 
 .scriptorium h1 {
   margin: 0;
@@ -48,6 +61,10 @@ h1 .versal { font-size: 1.5em; vertical-align: -0.1em; fill: url(#gold) }
     padding: 8px 8px 0;
   }
 
+  .scriptorium > header { grid-template-columns: 1fr auto; align-items: center }
+  .scriptorium nav { gap: 0 }
+  .scriptorium nav button { width: 2.5rem; height: 2.3rem; font-size: 1.2rem }
+  .scriptorium nav span { display: none }
   .scriptorium h1 { font-size: 1.25rem }
   .brief { margin: 0.3rem 0 0.6rem }
   .advice { font-size: 0.92rem }

@@ -1,12 +1,10 @@
 // The illuminator's supplies and tools, which lie beside the parchment.
 import icons { Icon }
-import ../art/geometry { Frame }
-import ../art/pen
-import ../art/versals
 import ../game { Game }
 import ../letters { Letter }
 import ../sheet { Sheet }
 import ../wording
+import ./initials { Versal }
 
 pub view Gold(sheet: Sheet) {
   <div class="gold">
@@ -39,15 +37,6 @@ pub view Alphabet(edit game: Game) {
       <Icon name={icons.eraser}/>
     </button>
   </div>
-}
-
-const square = Frame { left: 0.0, top: 0.0, width: 100.0, height: 100.0 }
-
-// One capital, at the size of the text around it.
-pub view Versal(letter: Letter) {
-  <svg class="versal" viewBox="-4 -4 108 108" aria-hidden="true">
-    <path d={pen.path(versals.strokes(letter), square)}/>
-  </svg>
 }
 
 pub view Tools(edit game: Game, edit shows_gloss: Bool) {

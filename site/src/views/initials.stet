@@ -1,4 +1,4 @@
-// The initials, as they're drawn in the parchment's SVG.
+// The initials, as they're drawn on the parchment and elsewhere.
 import ../art/flakes
 import ../art/geometry { Frame }
 import ../art/layout { letter_frame }
@@ -17,7 +17,7 @@ pub view Sketch(letter: Letter, panel: Frame) {
 pub view Gilded(letter: Letter, panel: Frame) {
   live outline = pen.path(versals.strokes(letter), letter_frame(panel))
 
-  <g class="initial gilded pigment-{Int(letter) % 4}" data-letter={letter.capital()}>
+  <g class="initial gilded pigment-{pigment(letter)}" data-letter={letter.capital()}>
     <Box frame={panel} class="ground"/>
     <Box frame={panel.inset(3.0, 3.0)} class="tracery"/>
     <Box frame={panel.inset(1.0, 1.0)} class="edging"/>
@@ -42,7 +42,24 @@ view Flakes(panel: Frame, seed: Int) {
   }
 }
 
-pub view Box(frame: Frame, ...rect) {
+const square = Frame { left: 0.0, top: 0.0, width: 100.0, height: 100.0 }
+
+// One capital, at the size of the text around it.
+pub view Versal(letter: Letter) {
+  <svg class="versal" viewBox="-4 -4 108 108" aria-hidden="true">
+    <path d={pen.path(versals.strokes(letter), square)}/>
+  </svg>
+}
+
+// A small gilded initial, outside the parchment.
+pub view Tile(letter: Letter) {
+  <span class="tile pigment-{pigment(letter)}"><Versal letter={letter}/></span>
+}
+
+// A letter is always painted on the same one of the style sheet's four colors.
+fn pigment(letter: Letter) -> Int { Int(letter) % 4 }
+
+view Box(frame: Frame, ...rect) {
   <rect x={frame.left} y={frame.top} width={frame.width} height={frame.height} .../>
 }
 

@@ -1,0 +1,35 @@
+import icons { Icon }
+import ../folio { Folio, Length }
+import ../sheet { Sheet }
+import ../shelf
+import ./initials { Tile }
+
+// This takes the alphabet's place when the page is won, and offers the next thing to play.
+pub view Colophon(open: Folio, sheet: Sheet) {
+  live unfinished = shelf.so_far.unfinished_pages().filter(page => page != open)
+  live next: Folio? = if open is :bound(_) and not @unfinished.is_empty() {
+    open.next() else @unfinished[0]
+  } else {
+    none
+  }
+
+  live length: Length = if open is :loose(same, _) { same } else { :middling }
+
+  <div class="colophon">
+    <div class="won" aria-hidden="true">
+      for initial in sheet.margin.initials() { <Tile letter={initial.letter}/> }
+    </div>
+    if open is :bound(_) and @unfinished.is_empty() {
+      <p>"Here ends the book. You have illuminated every page."</p>
+    }
+    if @next is some(page) {
+      <button class="onward" autofocus on.click={shelf.turn_to(page)}>
+        "Turn the page"<Icon name={icons.arrow_right}/>
+      </button>
+    } else {
+      <button class="onward" autofocus on.click={shelf.draw_loose_leaf(@length)}>
+        "Take a loose leaf"<Icon name={icons.arrow_right}/>
+      </button>
+    }
+  </div>
+}

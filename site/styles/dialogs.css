@@ -1,0 +1,36 @@
+dialog.scroll {
+  width: min(46rem, 100vw - 16px);
+  max-width: none;
+  padding: 1.2rem clamp(1rem, 4vw, 2.2rem) 1.8rem;
+  color: var(--ink);
+  background: var(--vellum);
+  border: 0;
+  box-shadow: inset 0 0 46px #a9793555, 0 24px 60px #000a;
+}
+
+dialog.scroll::backdrop { background: #0b0e1acc }
+.scroll header { display: flex; align-items: center; justify-content: space-between }
+.scroll h2 { margin: 0; color: var(--vermilion); font-size: 1.7rem; font-style: italic; font-weight: 400 }
+.scroll h3 { margin: 0.6rem 0 0; font-size: 1.05rem }
+.scroll small { color: var(--sepia); font-size: 0.85rem; font-style: italic; font-weight: 400 }
+
+.pages { columns: 17rem; column-gap: 2rem; margin: 0; padding: 0; list-style: none }
+.pages li { margin: 0 }
+
+.pages a, .loose {
+  display: flex;
+  align-items: center;
+  justify-content: space-between;
+  gap: 0.3rem;
+  min-height: 2.4rem;
+  padding: 0 0.3rem;
+  color: inherit;
+  text-decoration: none;
+  border-bottom: 1px solid #8d827044;
+  break-inside: avoid;
+}
+
+.pages a:hover { background: #e9bf4f33 }
+.pages a[aria-current] { color: var(--vermilion) }
+.loose span { flex: 1 }
+.loose button { padding-inline: 0.45rem; color: var(--ink); background: #fffaee }
