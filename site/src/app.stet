@@ -1,11 +1,15 @@
 import icons { Icon }
 import site
+import widgets/shortcuts
 import ./folio { Folio }
 import ./game { Game }
+import ./keys
+import ./letters { Letter }
 import ./shelf
 import ./views/colophon { Colophon }
 import ./views/contents { Contents }
 import ./views/desk { Alphabet, Gold, Tools }
+import ./views/help { Help }
 import ./views/initials { Paints, Versal }
 import ./views/parchment { Parchment }
 import ./wording
@@ -13,18 +17,25 @@ import ./wording
 // The page has one address and a query, so it can be served from any folder.
 const config = site.Config { base: "./" }
 
+type Dialog = contents | help
+
 var shows_gloss = false
-var shows_contents = false
+var open_dialog: Dialog? = none
 
 view Page() {
   <Paints/>
   <Scriptorium key={shelf.open_folio.id()} open={shelf.open_folio}/>
-  if @shows_contents { <Contents on.close={@shows_contents = false}/> }
+  match @open_dialog {
+    some(:contents) => <Contents on.close={@open_dialog = none}/>
+    some(:help) => <Help on.close={@open_dialog = none}/>
+    none => {}
+  }
 }
 
 view Scriptorium(open: Folio) {
   var entry = open.entry()
   var game = Game(shelf.so_far.resume(open, @entry.puzzle))
+  var listener = shortcuts.Listener()
 
   task save {
     restart on @game.sheet
@@ -32,16 +43,15 @@ view Scriptorium(open: Folio) {
     shelf.keep(open, @game.sheet)
   }
 
+  fn press(key: KeyEvent) {
+    if @listener.press(key, keys.commands) is some(command) { return command.perform(edit @game) }
+    if key.ctrl or key.meta or key.alt or @game.sheet.is_won() { return }
+    if Letter.read(key.key) is some(letter) { @game.choose(letter) }
+  }
+
   <title>"{@entry.title} · One Golden Initial"</title>
-  <main class="scriptorium dark">
-    <header>
-      <h1><Versal letter={:o}/><span class="sr-only">"O"</span>"ne Golden Initial"</h1>
-      <nav>
-        <button aria-label="Contents" on.click={@shows_contents = true}>
-          <Icon name={icons.book_open}/><span>"Contents"</span>
-        </button>
-      </nav>
-    </header>
+  <main class="scriptorium dark" on.keydown={press(event)}>
+    <Masthead/>
     <div class="brief">
       <p class="caption">{open.caption()}</p>
       <p class="advice">{@entry.advice}</p>
@@ -60,4 +70,18 @@ view Scriptorium(open: Folio) {
       <Tools game={edit @game} shows_gloss={edit @shows_gloss}/>
     </div>
   </main>
+}
+
+view Masthead() {
+  <header>
+    <h1><Versal letter={:o}/><span class="sr-only">"O"</span>"ne Golden Initial"</h1>
+    <nav>
+      <button aria-label="Contents" on.click={@open_dialog = :contents}>
+        <Icon name={icons.book_open}/><span>"Contents"</span>
+      </button>
+      <button aria-label="How to play" on.click={@open_dialog = :help}>
+        <Icon name={icons.scroll_text}/><span>"How to play"</span>
+      </button>
+    </nav>
+  </header>
 }

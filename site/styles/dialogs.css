@@ -34,3 +34,13 @@ dialog.scroll::backdrop { background: #0b0e1acc }
 .pages a[aria-current] { color: var(--vermilion) }
 .loose span { flex: 1 }
 .loose button { padding-inline: 0.45rem; color: var(--ink); background: #fffaee }
+
+.example { display: flex; flex-wrap: wrap; align-items: center; gap: 0.6rem }
+.example .tile { font-size: 3.6rem }
+.example p { flex: 1 1 16rem; margin: 0 }
+.example .words { flex: none; margin-right: 1rem; font-size: 1.25rem; line-height: 1.35; letter-spacing: 0.04em }
+.help section { font-size: 0.95rem }
+.help ul, .help section p { margin: 0.3rem 0 }
+.help ul { padding-left: 1.1rem }
+.help li::marker { color: var(--vermilion) }
+.help .shortcuts { display: grid; grid-template-columns: 1fr 1fr; gap: 0 2rem }

@@ -89,6 +89,7 @@ pub view Rows(edit game: Game, shows_gloss: Bool) {
       for row, line in @game.sheet.lines key row {
         <li>
           <button
+            id="margin-{row}"
             class="plain margin"
             class.bare={@game.sheet.margin.letters[row] is none}
             aria-label="Margin of line {row + 1}"
@@ -100,8 +101,10 @@ pub view Rows(edit game: Game, shows_gloss: Bool) {
               }
             }
             on.click={@game.tap_margin(row)}
+            on.keydown={move_focus(event, "margin", row)}
           ></button>
           <button
+            id="line-{row}"
             class="plain line"
             class.inked={line.is_inked}
             class.held={@drag?.handle == :line(row)}
@@ -114,6 +117,7 @@ pub view Rows(edit game: Game, shows_gloss: Bool) {
               @pointer.begin(:line(row), event.handle, on_handle: event.x > 0.8 * event.width)
             }
             on.click={tap_line(row)}
+            on.keydown={move_focus(event, "line", row)}
           >
             <Slip key={line.ending} sheet={@game.sheet} row={row} shows_gloss={shows_gloss}/>
           </button>
@@ -124,6 +128,20 @@ pub view Rows(edit game: Game, shows_gloss: Bool) {
       <div class="mark" style.--top={span.top} style.--rows={span.height()}></div>
     }
   </div>
+}
+
+// The focus stays put at the top and bottom of the page, where no button has the id.
+fn move_focus(key: KeyEvent, column: Str, row: Size) {
+  if key.ctrl or key.meta or key.alt { return }
+  match key.key {
+    "ArrowUp" => Window.focus("{column}-{row - 1}")
+    "ArrowDown" => Window.focus("{column}-{row + 1}")
+    "ArrowLeft" => Window.focus("margin-{row}")
+    "ArrowRight" => Window.focus("line-{row}")
+    else => return
+  }
+
+  key.prevent_default()
 }
 
 fn distance_come(exchanged: Span?, row: Size) -> Int {
