@@ -18,19 +18,20 @@ pub type Game {
   history: undo.History<Sheet> = undo.History<Sheet>.new(),
 }
 
-// If there's only one leaf, its initial has to stand beside every line, so those start out marked.
 pub fn Game.new(sheet: Sheet) -> Game {
   var game = Game { sheet }
-  if sheet.puzzle.allowance == 1 and not sheet.is_won() {
-    game.select(:margin(Span.between(0, sheet.lines.size - 1)))
-  }
-
+  game.select(:nothing)
   game
 }
 
+// If there's only one leaf, its initial has to stand beside every line, so they're all marked
+// whenever nothing else is.
 pub fn Game.select(edit self, selection: Selection) {
   @selection = selection
   @notice = none
+  if selection == :nothing and @sheet.puzzle.allowance == 1 and not @sheet.is_won() {
+    @selection = :margin(Span.between(0, @sheet.lines.size - 1))
+  }
 }
 
 // The first tap picks a line up, and the second says where it goes.
@@ -51,7 +52,7 @@ pub fn Game.swap(edit self, one: Size, other: Size) {
 
 // A tap selects an initial or marks a bare row, and a second tap marks the bare rows in between.
 pub fn Game.tap_margin(edit self, row: Size) {
-  var span = @sheet.margin.initial_at(row)?.span else Span.at(row)
+  var span = @span_at(row)
   if @selection is :margin(marked) {
     if marked.has(row) { return @select(:nothing) }
 
@@ -62,9 +63,10 @@ pub fn Game.tap_margin(edit self, row: Size) {
   @select(:margin(span))
 }
 
-// The rows that a drag along the margin takes in. One that starts on an initial pulls an end of it.
+// The rows that a drag along the margin takes in. One that starts on an initial, or on rows that
+// are already marked, pulls an end of that.
 pub fn Game.swept(self, from: Size, to: Size) -> Span {
-  span = @sheet.margin.initial_at(from)?.span else return Span.between(from, to)
+  span = @span_at(from)
   if to < span.top or (from == span.top and to <= span.bottom) {
     Span { top: to, bottom: span.bottom }
   } else if to > span.bottom or from == span.bottom {
@@ -72,6 +74,11 @@ pub fn Game.swept(self, from: Size, to: Size) -> Span {
   } else {
     span
   }
+}
+
+fn Game.span_at(self, row: Size) -> Span {
+  if @sheet.margin.initial_at(row) is some(initial) { return initial.span }
+  if @selection is :margin(marked) and marked.has(row) { marked } else { Span.at(row) }
 }
 
 pub fn Game.sweep(edit self, from: Size, to: Size) {

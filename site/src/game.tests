@@ -92,3 +92,20 @@ test "an initial that's stretched over another takes its rows and frees its gold
   game.sweep(2, 3)
   expect sketch(game.sheet.margin) == "BBBB." and game.sheet.gold_left() == 1
 }
+
+test "a bare mark can be pulled by its end, as an initial can" {
+  var game = fresh_game()
+  game.sweep(1, 2)
+  game.sweep(2, 4)
+  expect game.selection == :margin(Span.between(1, 4)) and game.is_untouched()
+}
+
+test "a page with one leaf stays ready for a letter after a tap on its mark, or an undo" {
+  var game = Game(Sheet(Puzzle.read("RAIN LOW RAVE", 1)))
+  game.tap_margin(1)
+  game.choose(:t)
+  expect sketch(game.sheet.margin) == "TTT"
+  game.undo()
+  game.choose(:b)
+  expect game.sheet.is_won() and game.selection == :nothing
+}
