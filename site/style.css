@@ -33,6 +33,7 @@
   *, *::before, *::after {
     animation-duration: 0s !important;
     animation-delay: 0s !important;
+    animation-iteration-count: 1 !important;
     transition-duration: 0s !important;
   }
 }

@@ -43,9 +43,9 @@ test "the first page is won by one letter, after a wrong one" {
 test "lines are swapped into groups, and each initial takes one leaf" {
   tab = open_page("3")
   expect tab.texts(css(".slip:has(.flower) .ending")) == ["UILL", "RAGON"]
-  expect tab.is_visible("2 of 2 leaves of gold left")
+  expect tab.is_visible("2 leaves of gold left")
   paint(tab, "Q", 1, 3)
-  expect tab.is_visible("1 of 2 leaves of gold left") and tab.count(css(".leaf.spent")) == 1
+  expect tab.is_visible("1 leaf of gold left") and tab.count(css(".leaf.spent")) == 1
   expect not is_gilded(tab, "Q")
   swap(tab, "REAM", "UILT")
   expect endings(tab) == "UILL UILT UEST RAGON REAM AWN"
@@ -80,7 +80,7 @@ test "scraping gives the gold back, and Undo and Start over do what they say" {
   expect tab.is_disabled("Scrape away the initial")
   paint(tab, "Q", 1, 1)
   tab.click("Scrape away the initial")
-  expect tab.is_visible("2 of 2 leaves of gold left") and not is_gilded(tab, "Q")
+  expect tab.is_visible("2 leaves of gold left") and not is_gilded(tab, "Q")
   tab.click("Undo")
   expect is_gilded(tab, "Q")
   swap(tab, "REAM", "AWN")
@@ -90,16 +90,16 @@ test "scraping gives the gold back, and Undo and Start over do what they say" {
 
 test "vines grow round a finished group and go when it's spoiled, and a won page gets a border" {
   tab = open_page("3")
-  expect tab.count(css(".vine")) == 0
+  expect tab.count(css("svg > .vine")) == 0
   paint(tab, "Q", 1, 1)
-  expect tab.count(css(".vine")) == 1 and tab.count(css(".petals")) == 2
+  expect tab.count(css("svg > .vine")) == 1 and tab.count(css("svg > .vine .petals")) == 2
   expect tab.count(css(".gilded .flake")) > 0
   swap(tab, "UILL", "AWN")
-  expect tab.count(css(".vine")) == 0 and tab.count(css(".flake")) == 0
+  expect tab.count(css("svg > .vine")) == 0 and tab.count(css(".flake")) == 0
 
   first = open_page("1")
   first.click("B")
-  expect first.count(css(".vine")) == 2
+  expect first.count(css("svg > .vine")) == 2
 }
 
 test "each hint selects what it's about, so that one more tap follows it" {
@@ -128,4 +128,19 @@ test "the gloss lists the letters that each unfinished line takes" {
   expect tab.texts(css(".gloss")) == ["B D G T", "A B F G P S", "B C D G T"]
   tab.click("D")
   expect tab.texts(css(".gloss")) == ["A B F G P S"]
+}
+
+test "the longest page fits the width of a small phone, with the alphabet in reach" {
+  tab = open_page("15")
+  tab.resize(340, 640)
+  tab.click("Gloss")
+  expect not tab.overflows_horizontally(css("html"))
+    and not tab.overflows_horizontally(css(".slip"))
+  last_letter = tab.bounding_box("Z")
+  expect last_letter.y + last_letter.height < 640.0
+}
+
+test "clicking at random never breaks the page" {
+  set_time_limit(120s)
+  open_page(each("1", "4")).run_random_steps(60)
 }

@@ -10,7 +10,7 @@ test "work on a page is still there after a reload" {
   paint(tab, "Q", 1, 3)
   tab.reload()
   expect endings(tab) == "UILL UILT UEST RAGON REAM AWN" and is_gilded(tab, "Q")
-  expect tab.is_visible("1 of 2 leaves of gold left")
+  expect tab.is_visible("1 leaf of gold left")
 }
 
 test "the site opens at the first unfinished page, and stays there when that's won" {
@@ -62,7 +62,7 @@ test "a loose leaf's address gives a friend the same page" {
   tab = open_tab("/")
   tab.click("Contents")
   tab.click("Short")
-  expect tab.count(css(".ending")) == 8 and tab.is_visible("3 of 3 leaves of gold left")
+  expect tab.count(css(".ending")) == 8 and tab.is_visible("3 leaves of gold left")
   expect endings(open_tab(tab.address(), browser: "friend")) == endings(tab)
 }
 

@@ -74,5 +74,6 @@ pub fn word_at(sheet: Sheet, row: Size) -> Text? {
 }
 
 pub fn gold(sheet: Sheet) -> Text {
-  "{sheet.gold_left()} of {sheet.puzzle.allowance.with_noun("leaf", "leaves")} of gold left"
+  if sheet.gold_left() == 0 { return "No gold left" }
+  "{sheet.gold_left().with_noun("leaf", "leaves")} of gold left"
 }

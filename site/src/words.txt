@@ -86,7 +86,7 @@ breath wreath
 
 # Endings that begin with L
 blow flow glow plow slow | alow
-block clock flock | glock
+block clock flock
 black clack slack | alack flack plack
 blade glade | clade
 blame flame
@@ -266,7 +266,7 @@ boat coat goat moat | doat
 deaf leaf
 boil coil foil soil toil | moil noil roil
 gift lift rift sift
-carp harp tarp warp
+carp harp tarp warp | larp
 dawn fawn lawn pawn yawn | mawn sawn
 help kelp yelp
 loft soft | coft toft
@@ -348,7 +348,6 @@ dungeon
 falcon
 fresco
 frozen
-fruit
 garlic
 ghost
 glyph

@@ -79,8 +79,7 @@
 
 @media (max-width: 799px) {
   .desk {
-    position: sticky;
-    bottom: 0;
+    grid-template-columns: auto 1fr;
     z-index: 5;
     gap: 5px;
     margin: 10px -8px 0;
@@ -88,12 +87,21 @@
     background: var(--night);
   }
 
-  .gold .leaf { width: 1rem; height: 1rem }
-  .status-line { font-size: 0.88rem; min-height: 2.6em }
+  .alphabet, .colophon, .tools { grid-column: 1 / -1 }
+  .gold { gap: 4px; margin-right: 6px }
+  .gold .leaf { width: 0.85rem; height: 0.85rem }
+  .gold p { position: absolute; width: 1px; overflow: hidden; clip-path: inset(50%); white-space: nowrap }
+  .status-line { font-size: 0.84rem; min-height: 2.6em }
   .alphabet { grid-template-columns: repeat(9, 1fr); gap: 3px }
   .alphabet button { height: 2.1rem; font-size: 1.25rem }
   .alphabet .scrape { grid-column: auto; font-size: 1rem }
   .colophon { gap: 0.4rem; min-height: calc(6.3rem + 6px) }
   .colophon .won { font-size: 1.5rem }
   .tools button { min-height: 2.1rem; font-size: 0.8rem }
+}
+
+/* The desk stays in reach while a long page scrolls, unless it would hide most of the window. */
+@media (max-width: 799px) and (min-height: 520px) {
+  html { scroll-padding-bottom: 13rem }
+  .desk { position: sticky; bottom: 0 }
 }

@@ -42,7 +42,7 @@
 }
 
 .rows ol { margin: 0; padding: 0; list-style: none }
-.rows li { display: grid; grid-template-columns: var(--margin) 1fr; height: var(--row); margin: 0 }
+.rows li { display: grid; grid-template-columns: var(--margin) 1fr; height: var(--row); margin: 0; counter-increment: line }
 
 .rows button {
   position: relative;
@@ -75,6 +75,16 @@
   border: 1px dashed #8d827088;
 }
 
+.margin.bare::after {
+  content: counter(line);
+  position: absolute;
+  top: calc(var(--unit) * 6);
+  left: calc(var(--unit) * 9);
+  color: var(--lead);
+  font-size: calc(var(--unit) * 11);
+  line-height: 1.2;
+}
+
 .margin.bare:hover::before { color: var(--sepia); background: #e9bf4f26 }
 .margin.bare[aria-pressed="true"]::before { content: none }
 
@@ -84,27 +94,32 @@
   top: calc(var(--row) * var(--top));
   width: var(--margin);
   height: calc(var(--row) * var(--rows));
-  background: #23479b10;
   border: 2px solid var(--lapis);
   border-radius: 3px;
   pointer-events: none;
   transition: top 0.1s, height 0.1s;
 }
 
-/* These tabs show that either end can be pulled. */
-.mark::before, .mark::after {
+/* The tabs at the top and bottom show that either end can be pulled. */
+.mark::before {
   content: "";
   position: absolute;
-  left: calc(50% - 15px);
-  width: 30px;
-  height: 9px;
-  background: #fff;
-  border: 2px solid var(--lapis);
-  border-radius: 5px;
+  inset: -5px calc(50% - 15px);
+  border-block: 7px solid var(--lapis);
+  border-radius: 3px;
 }
 
-.mark::before { top: -3px }
-.mark::after { bottom: -3px }
+.mark.blank { display: grid; place-items: center; background: #e9bf4f2e }
+
+.mark.blank::after {
+  content: "?";
+  color: #c4921f;
+  font-size: min(var(--row) * var(--rows) * 0.62, var(--margin));
+  line-height: 1;
+  animation: beckon 1.6s ease-in-out infinite alternate;
+}
+
+@keyframes beckon { to { opacity: 0.45 } }
 
 /* A line that can move is on a slip of its own, and an inked one is written on the page itself. */
 .slip {
@@ -132,7 +147,7 @@
 .line[aria-pressed="true"] .slip, .held .slip { background: #fff; box-shadow: 0 0 0 2px var(--lapis), 0 5px 12px #5b3d1a77 }
 .inked .slip, .line:disabled .slip { color: var(--ink); background: none; box-shadow: none }
 
-.ending { font-size: calc(var(--unit) * 23); letter-spacing: 0.04em; line-height: 1 }
+.ending { font-size: calc(var(--unit) * 22); letter-spacing: 0.04em; line-height: 1 }
 .inked .ending { font-weight: 700 }
 .wrong .ending { text-decoration: underline wavy var(--vermilion) 1px; text-underline-offset: 0.16em }
 
@@ -144,16 +159,28 @@
 
 .aside {
   flex: 1;
+  min-width: 0;
+  overflow: clip visible;
+  text-overflow: ellipsis;
   color: var(--verdigris);
-  font-size: calc(var(--unit) * 13);
+  padding-right: 1px;
+  font-size: calc(var(--unit) * 14);
   font-style: italic;
   line-height: 1;
   text-align: right;
 }
 
-.gloss { flex: 1; color: var(--lapis); font-size: calc(var(--unit) * 11.5); line-height: 1; text-align: right; white-space: normal }
-
 .wrong .aside { color: var(--vermilion) }
+
+.gloss {
+  flex: 1;
+  color: var(--lapis);
+  font-size: calc(var(--unit) * 13);
+  line-height: 1;
+  text-align: right;
+  white-space: normal;
+  word-spacing: -0.08em;
+}
 
 @media (max-width: 799px) {
   .parchment { width: 100%; align-self: start; box-shadow: inset 0 0 32px #a9793555 }

@@ -12,7 +12,7 @@ const foot_height = 88.0
 pub data Layout { rows: Size }
 
 // A page with few lines spreads them out.
-pub fn Layout.row_height(self) -> F64 { (420.0 / F64(@rows)).clamp(44.0, 70.0) }
+pub fn Layout.row_height(self) -> F64 { (330.0 / F64(@rows)).clamp(44.0, 70.0) }
 
 pub fn Layout.row_top(self, row: Int) -> F64 { head_height + F64(row) * @row_height() }
 

@@ -15,6 +15,7 @@ pub data Vine { stems: List<Stem> = [], ornaments: List<Ornament> = [] }
 
 const left_side = 46.0
 const right_side = page_width - 42.0
+const head_y = head_height - 64.0
 const sway = 20.0
 
 // The vine round one group: down both sides, and across above and below it.
@@ -29,10 +30,24 @@ pub fn around(page: Layout, span: Span) -> Vine {
 // The vine along the head and foot of a finished page.
 pub fn border(page: Layout) -> Vine {
   var vine = Vine {}
-  vine.add_arch(head_height, head_height - 64.0, 1)
-  vine.add_arch(page.row_top(page.rows), page.row_top(page.rows) + 48.0, 0)
+  vine.add_arch(head_height, head_y, 1)
+  vine.add_arch(page.row_top(page.rows), foot_y(page), 0)
   vine
 }
+
+// The corners come already painted.
+pub fn bosses(page: Layout) -> Vine {
+  var vine = Vine {}
+  for y in [head_y, foot_y(page)] {
+    for x in [left_side, right_side] {
+      vine.add(:boss, Point { x, y }, Point { x: 1.0, y: 0.0 }, 1.0, 1, 0.0)
+    }
+  }
+
+  vine
+}
+
+fn foot_y(page: Layout) -> F64 { page.row_top(page.rows) + 48.0 }
 
 // All but the runners, which depend on where the groups end.
 pub fn whole_frame(page: Layout) -> Vine {
@@ -76,7 +91,6 @@ fn Vine.add_corner(edit self, from: Point, corner: Point) {
   @stems.push(Stem { path: path_through([from, corner]), delay: 0.7 })
   @add_sprig(fork, ahead.times(0.3).plus(ahead.turned()), 1, 0.9)
   @add_sprig(fork, ahead.times(0.3).minus(ahead.turned()), 1, 0.9)
-  @add(:boss, corner, ahead, 1.0, 1, 1.0)
 }
 
 // The stem bows to one side, and a tendril curls from its crest round a rose. Scrolls with odd and

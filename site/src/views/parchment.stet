@@ -36,6 +36,7 @@ view Picture(sheet: Sheet, page_layout: Layout) {
       <Ivy vine={vines.around(page_layout, initial.span)}/>
     }
     if sheet.is_won() { <Ivy vine={vines.border(page_layout)}/> }
+    <g class="corners"><Ivy vine={vines.bosses(page_layout)}/></g>
     for initial in sheet.margin.initials() key (initial.letter, initial.span) {
       panel = page_layout.panel(initial.span)
       if @finished.has(initial) {

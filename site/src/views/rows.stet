@@ -125,7 +125,12 @@ pub view Rows(edit game: Game, shows_gloss: Bool) {
       }
     </ol>
     if @marked is some(span) {
-      <div class="mark" style.--top={span.top} style.--rows={span.height()}></div>
+      <div
+        class="mark"
+        class.blank={@game.sheet.margin.letters[span.top..span.bottom + 1].all(it => it is none)}
+        style.--top={span.top}
+        style.--rows={span.height()}
+      ></div>
     }
   </div>
 }
