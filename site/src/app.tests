@@ -74,6 +74,12 @@ test "each broken rule is explained, and changes nothing" {
   expect tab.texts(css(".aside")) == ["", "time", "tallow", "", "", "coast", ""]
 }
 
+test "the page doesn't suggest swapping an inked line" {
+  tab = open_page("4")
+  paint(tab, "D", 2, 3)
+  expect status(tab) == "DALLOW isn't in the word list. That line is inked, so change its initial."
+}
+
 test "scraping gives the gold back, and Undo and Start over do what they say" {
   tab = open_page("3")
   expect tab.is_disabled("Undo") and tab.is_disabled("Start over")
