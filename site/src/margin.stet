@@ -63,9 +63,18 @@ pub fn Margin.initial_at(self, row: Size) -> Initial? {
 
 // The initials, from the top of the page down.
 pub fn Margin.initials(self) -> List<Initial> {
-  Letter.all
-    .filter_map(letter => @span_of(letter).map(span => Initial { letter, span }))
-    .sorted_by(initial => initial.span.top)
+  // The player is charged for just the initials that are listed.
+  claim result.size == @gold_used()
+  claim every initial in result { @span_of(initial.letter) == initial.span }
+
+  var initials = List<Initial>()
+  for index, letter in Letter.all {
+    invariant initials.size == Letter.all[..index].count(it => @letters.has(it))
+
+    if @span_of(letter) is some(span) { initials.push(Initial { letter, span }) }
+  }
+
+  initials.sorted_by(initial => initial.span.top)
 }
 
 // An initial takes one leaf of gold, however tall it is.

@@ -106,12 +106,20 @@ pub fn Sheet.reads(self, row: Size) -> Bool {
 }
 
 // A group is finished, and gilded, when its initial completes every line beside it.
-pub fn Sheet.is_finished(self, initial: Initial) -> Bool {
-  for row in initial.span.top..=initial.span.bottom {
-    if not @reads(row) { return false }
+pub fn Sheet.is_finished(self, letter: Letter) -> Bool {
+  claim result == every row, line in @lines {
+    if @margin.letters[row] == letter { lexicon.is_word(letter, line.ending) }
+  }
+
+  for row, beside in @margin.letters {
+    if beside == letter and not @reads(row) { return false }
   }
 
   true
+}
+
+pub fn Sheet.finished_initials(self) -> List<Initial> {
+  @margin.initials().filter(initial => @is_finished(initial.letter))
 }
 
 // The other rules hold for every Sheet, so any words at all will win.

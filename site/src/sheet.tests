@@ -11,7 +11,7 @@ test "either B or G wins the page of RAIN, LOW and RAVE, and T doesn't" (letter:
 test "a page with a bare line isn't won, though its group is finished" {
   var sheet = Sheet(Puzzle.read("RAIN LOW RAVE", 1))
   sheet.paint(:b, Span.between(0, 1))
-  expect sheet.is_finished(Initial { letter: :b, span: Span.between(0, 1) })
+  expect sheet.finished_initials() == [Initial { letter: :b, span: Span.between(0, 1) }]
   expect not sheet.is_won()
 }
 

@@ -50,7 +50,12 @@ fn progress(sheet: Sheet) -> Text {
 
   for row in 0..sheet.lines.size {
     if word_at(sheet, row) is some(word) and not sheet.reads(row) {
-      remedy = if sheet.lines[row].is_inked { "That line is inked, so" } else { "Swap that line, or" }
+      remedy = if sheet.lines[row].is_inked {
+        "That line is inked, so"
+      } else {
+        "Swap that line, or"
+      }
+
       return "{word} isn't in the word list. {remedy} change its initial."
     }
   }

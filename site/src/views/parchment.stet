@@ -28,7 +28,7 @@ pub view Parchment(edit game: Game, title: Str, shows_gloss: Bool) {
 }
 
 view Picture(sheet: Sheet, page_layout: Layout) {
-  live finished = sheet.margin.initials().filter(initial => sheet.is_finished(initial))
+  live finished = sheet.finished_initials()
 
   <svg viewBox="0 0 {page_width} {page_layout.height()}" aria-hidden="true">
     <Underdrawing vine={vines.whole_frame(page_layout)}/>
