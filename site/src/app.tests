@@ -1,4 +1,8 @@
 import test_tabs { BrowserTab, css, open_tab }
+import ./art/layout { Layout, letter_frame }
+import ./art/pen
+import ./art/versals
+import ./span { Span }
 
 with test_tabs
 
@@ -149,4 +153,33 @@ test "the longest page fits the width of a small phone, with the alphabet in rea
 test "clicking at random never breaks the page" {
   set_time_limit(120s)
   open_page(each("1", "4")).run_random_steps(60)
+}
+
+test "the desk shows the gold and the letters that are used, and an initial has its own shape" {
+  tab = open_page("11")
+  paint(tab, "S", 11, 12)
+  expect tab.is_visible("3 leaves of gold left")
+  expect tab.count(css(".leaf")) == 4 and tab.count(css(".leaf.spent")) == 1
+  expect tab.attribute(css(".alphabet .used"), "aria-label") == "S"
+
+  frame = letter_frame(Layout { rows: 12 }.panel(Span.between(10, 11)))
+  expect tab.attribute(css(".gilded .letter"), "d") == pen.path(versals.strokes(:s), frame)
+}
+
+test "the last page is won by an answer that was worked out by hand" {
+  tab = open_page("15")
+  for (one, other) in [("IELD", "ANDLE"), ("LOG", "UNCH"), ("RIPE", "IELD"), ("RIPE", "LOG")] {
+    swap(tab, one, other)
+  }
+
+  for (letter, first, last) in [
+    ("H", 1, 3), ("W", 4, 6), ("G", 7, 9), ("A", 10, 11), ("S", 12, 14),
+  ] {
+    paint(tab, letter, first, last)
+  }
+
+  expect tab.texts(css(".aside")).join(" ")
+    == "handle herald hunch wield winch whistle glaze gripe gasket alone alive slog slate simple"
+  expect tab.count(css(".gilded")) == 5 and tab.is_visible("No gold left")
+  expect status(tab) == "Every line makes a word. The page is finished!"
 }
