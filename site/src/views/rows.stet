@@ -1,71 +1,23 @@
 // Each row has two buttons: its place in the margin, and its line.
-import browser
-import page
-import extra/sortable/dragging
-import ../drag { Drag, Handle }
+import ../drag { Drag }
 import ../game { Game }
 import ../span { Span }
+import ./pointer { row_pointer }
 import ./slip { Slip }
 
-pub view Rows(edit game: Game, shows_gloss: Bool) {
-  var drag: Drag? = none
+// The last fifth of a line is its grip.
+const grip_start = 0.8
 
+pub view Rows(edit game: Game, shows_gloss: Bool) {
   // The rows of the latest swap that was made by taps, whose lines slide past each other.
   var exchanged: Span? = none
 
-  live pointer = dragging.drag<Handle>(
-    on.lift: lift(value),
-    on.follow: follow(),
-    on.drop: drop(),
-    on.cancel: @drag = none,
-  )
+  live pointer = row_pointer(@game.sheet.lines.size, on.drop: drop(value))
+  live marked = marked_rows(@game, @pointer.drag)
+  live is_won = @game.sheet.is_won()
 
-  live marked: Span? = if @drag
-      is some(Drag { handle: :margin(from), row, has_left_row: true, .. }) {
-    @game.swept(from, row)
-  } else if @game.selection is :margin(span) {
-    span
-  } else {
-    none
-  }
-
-  task keep_up_with_drag {
-    run while @pointer.is_lifted
-
-    rows = document.element("div.rows")
-    @pointer.capture_in(rows)
-    var last_frame = await Window.next_frame()
-    loop {
-      now = await Window.next_frame()
-      @pointer.scroll_near_edges(rows, min(now - last_frame, 50.0))
-      last_frame = now
-      follow()
-    }
-  }
-
-  task call_off_drag {
-    run while @pointer.is_lifted
-
-    await Window.wait_for_key("Escape")
-    @drag = none
-    @pointer.stop()
-  }
-
-  fn lift(handle: Handle) {
+  fn drop(ended: Drag) {
     @exchanged = none
-    @drag = Drag(handle)
-    follow()
-  }
-
-  fn follow() {
-    box = page.rect(".rows") else return
-    depth = (@pointer.pointer.y - box.y) / box.height
-    rows = @game.sheet.lines.size
-    if edit @drag is some(drag) { drag.move_to(depth, rows) }
-  }
-
-  fn drop() {
-    ended = @drag.take() else return
     match ended.handle {
       :line(from) if ended.has_left_row => @game.swap(from, ended.row)
       :margin(from) if ended.has_left_row => @game.sweep(from, ended.row)
@@ -84,7 +36,7 @@ pub view Rows(edit game: Game, shows_gloss: Bool) {
     @game.tap_line(row)
   }
 
-  <div class="rows" on.touchmove={if @pointer.is_lifted { event.prevent_default() }}>
+  <div class="rows" on.touchmove={if @pointer.drag is not none { event.prevent_default() }}>
     <ol>
       for row, line in @game.sheet.lines key row {
         <li>
@@ -94,12 +46,8 @@ pub view Rows(edit game: Game, shows_gloss: Bool) {
             class.bare={@game.sheet.margin.letters[row] is none}
             aria-label="Margin of line {row + 1}"
             aria-pressed={@marked is some(span) and span.has(row)}
-            disabled={@game.sheet.is_won()}
-            on.pointerdown={
-              if not @game.sheet.is_won() {
-                @pointer.begin(:margin(row), event.handle, on_handle: true)
-              }
-            }
+            disabled={@is_won}
+            on.pointerdown={if not @is_won { @pointer.press(:margin(row), event, true) }}
             on.click={@game.tap_margin(row)}
             on.keydown={move_focus(event, "margin", row)}
           ></button>
@@ -107,14 +55,14 @@ pub view Rows(edit game: Game, shows_gloss: Bool) {
             id="line-{row}"
             class="plain line"
             class.inked={line.is_inked}
-            class.held={@drag?.handle == :line(row)}
+            class.held={@pointer.drag?.handle == :line(row)}
             aria-pressed={@game.selection == :line(row)}
-            disabled={@game.sheet.is_won()}
-            style.--shift={@drag.map(drag => drag.shift(row, line.is_inked)) else 0.0}
+            disabled={@is_won}
+            style.--shift={@pointer.drag.map(drag => drag.shift(row, line.is_inked)) else 0.0}
             style.--came-from={distance_come(@exchanged, row)}
             on.pointerdown={
-              if line.is_inked or @game.sheet.is_won() { return }
-              @pointer.begin(:line(row), event.handle, on_handle: event.x > 0.8 * event.width)
+              if line.is_inked or @is_won { return }
+              @pointer.press(:line(row), event, event.x > grip_start * event.width)
             }
             on.click={tap_line(row)}
             on.keydown={move_focus(event, "line", row)}
@@ -133,6 +81,15 @@ pub view Rows(edit game: Game, shows_gloss: Bool) {
       ></div>
     }
   </div>
+}
+
+// During a drag along the margin, the mark shows what letting go would do.
+fn marked_rows(game: Game, drag: Drag?) -> Span? {
+  if drag is some(Drag { handle: :margin(from), row, has_left_row: true, .. }) {
+    return game.swept(from, row)
+  }
+
+  if game.selection is :margin(span) { span } else { none }
 }
 
 // The focus stays put at the top and bottom of the page, where no button has the id.
