@@ -49,7 +49,7 @@ pub view Rows(edit game: Game, shows_gloss: Bool) {
             disabled={@is_won}
             on.pointerdown={if not @is_won { @pointer.press(:margin(row), event, true) }}
             on.click={@game.tap_margin(row)}
-            on.keydown={move_focus(event, "margin", row)}
+            on.keydown={move_focus(event, "margin", row, @game.sheet.lines.size)}
           ></button>
           <button
             id="line-{row}"
@@ -65,7 +65,7 @@ pub view Rows(edit game: Game, shows_gloss: Bool) {
               @pointer.press(:line(row), event, event.x > grip_start * event.width)
             }
             on.click={tap_line(row)}
-            on.keydown={move_focus(event, "line", row)}
+            on.keydown={move_focus(event, "line", row, @game.sheet.lines.size)}
           >
             <Slip key={line.ending} sheet={@game.sheet} row={row} shows_gloss={shows_gloss}/>
           </button>
@@ -92,12 +92,11 @@ fn marked_rows(game: Game, drag: Drag?) -> Span? {
   if game.selection is :margin(span) { span } else { none }
 }
 
-// The focus stays put at the top and bottom of the page, where no button has the id.
-fn move_focus(key: KeyEvent, column: Str, row: Size) {
+fn move_focus(key: KeyEvent, column: Str, row: Size, rows: Size) {
   if key.ctrl or key.meta or key.alt { return }
   match key.key {
-    "ArrowUp" => Window.focus("{column}-{row - 1}")
-    "ArrowDown" => Window.focus("{column}-{row + 1}")
+    "ArrowUp" => Window.focus("{column}-{max(row - 1, 0)}")
+    "ArrowDown" => Window.focus("{column}-{min(row + 1, rows - 1)}")
     "ArrowLeft" => Window.focus("margin-{row}")
     "ArrowRight" => Window.focus("line-{row}")
     else => return
