@@ -30,6 +30,12 @@ pub fn is_gilded(tab: BrowserTab, letter: Str) -> Bool {
   tab.count(css(".parchment .gilded[data-letter={letter}]")) == 1
 }
 
+// The initial that each line is shown with, and a dot for a bare one, as in "TTT....".
+pub fn initials(tab: BrowserTab) -> Text {
+  words = tab.texts(css(".aside"))
+  words.map(word => if word.is_empty() { "." } else { word[..1].upper_ascii() }).join("")
+}
+
 test "the first page is won by one letter, after a wrong one" {
   tab = open_tab("/")
   expect endings(tab) == "RAIN LOW RAVE"
@@ -129,6 +135,53 @@ test "each hint selects what it's about, so that one more tap follows it" {
   expect status(tab) == "Try swapping OTION with OAST."
   tap_line(tab, "OAST")
   expect is_gilded(tab, "T") and is_gilded(tab, "N")
+}
+
+test "a hinted letter moves to the marked rows, and one Undo takes it back" {
+  tab = open_page("4")
+  paint(tab, "T", 6, 6)
+  tab.click("Hint")
+  expect status(tab) == "The T should stand beside just lines 1 to 3."
+  expect initials(tab) == ".....T."
+  tab.click("T")
+  expect initials(tab) == "TTT...." and tab.is_visible("1 leaf of gold left")
+  expect endings(tab) == "OTION IME ALLOW ERVE OOSE OAST URSE"
+  tab.click("Undo")
+  expect initials(tab) == ".....T."
+}
+
+test "a hinted letter that covers another initial frees its gold" {
+  tab = open_page("4")
+  paint(tab, "N", 1, 2)
+  paint(tab, "T", 5, 7)
+  expect tab.is_visible("No gold left")
+  tab.click("Hint")
+  tab.click("T")
+  expect initials(tab) == "TTT...." and tab.is_visible("1 leaf of gold left")
+  tab.click("Hint")
+  expect status(tab) == "Try N beside lines 4 to 7."
+  tab.click("N")
+  tab.click("Hint")
+  expect status(tab) == "Try swapping OTION with OAST."
+  tap_line(tab, "OAST")
+  expect status(tab) == "Every line makes a word. The page is finished!"
+}
+
+test "with no hint, a letter doesn't move to rows that the player marks" {
+  tab = open_page("4")
+  paint(tab, "T", 6, 6)
+  paint(tab, "T", 1, 3)
+  expect status(tab) == "T is already on the page, and no initial can be used twice."
+  expect initials(tab) == ".....T."
+}
+
+test "once a hint is cleared, its letter joins an initial as usual" {
+  tab = open_page("4")
+  paint(tab, "T", 6, 6)
+  tab.click("Hint")
+  tab.press("escape")
+  paint(tab, "T", 7, 7)
+  expect initials(tab) == ".....TT"
 }
 
 test "the gloss lists the letters that each unfinished line takes" {

@@ -1,5 +1,5 @@
 import test_tabs { css, open_tab }
-import ./app { endings, is_gilded, open_page, paint, status }
+import ./app { endings, initials, is_gilded, open_page, paint, status }
 
 with test_tabs
 
@@ -35,6 +35,14 @@ test "the keys that the help lists do what it says" {
   expect status(tab) == "The Q should stand beside just lines 1 to 3."
   tab.press("escape")
   expect tab.count(css(".mark")) == 0
+}
+
+test "typing a hinted letter trims its initial to the marked rows" {
+  tab = open_page("3")
+  paint(tab, "Q", 1, 4)
+  tab.press("?")
+  tab.press("q")
+  expect initials(tab) == "QQQ..." and tab.is_visible("1 leaf of gold left")
 }
 
 test "typing in a dialog leaves the page alone" {
