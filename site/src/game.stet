@@ -17,6 +17,8 @@ pub type Game {
   pub readonly notice: Notice? = none,
   history: undo.History<Sheet> = undo.History<Sheet>.new(),
 }
+  // The rows that a hint names for a letter are the ones that are marked.
+  claim if @notice is some(:hint(:place(initial))) { @selection == :margin(initial.span) }
 
 pub fn Game.new(sheet: Sheet) -> Game {
   var game = Game { sheet }
@@ -88,6 +90,14 @@ pub fn Game.sweep(edit self, from: Size, to: Size) {
 }
 
 pub fn Game.choose(edit self, letter: Letter) {
+  // A hinted letter ends up just where the hint said, and its own old rows are never in the way.
+  claim if old @notice is some(:hint(:place(hinted))) and hinted.letter == letter {
+    @sheet.margin.span_of(letter) == hinted.span
+      or @notice is some(:refused(:cut_in_two(_) | :out_of_gold))
+  }
+
+  claim @sheet.lines == old @sheet.lines
+
   span = match @selection {
     :margin(marked) => marked
     :line(row) => Span.at(row)
@@ -124,6 +134,8 @@ pub fn Game.scrape(edit self) {
 
 // A hint selects what it's about, and leaves the move to the player.
 pub fn Game.ask_for_hint(edit self) {
+  claim identical(@sheet, old @sheet)
+
   hint = hints.next_hint(@sheet) else return
   @selection = match hint {
     :dead_end(initial) | :clash(initial) | :place(initial) => :margin(initial.span)

@@ -1,32 +1,77 @@
+import random { Rng }
 import ./folio { sample_folios }
+import ./game { Game }
 import ./puzzle { Puzzle }
 import ./span { Span }
 
-// Does what a hint says. This fails if the sheet refuses it.
-fn follow(edit sheet: Sheet, hint: Hint) {
+// Asks for a hint and makes the one tap that it sets up, as a player would. The tap has to do just
+// what the hint said, as one move.
+fn follow(edit game: Game) {
+  before = game.sheet
+  game.ask_for_hint()
+  expect game.sheet == before
+  some(:hint(hint)) = game.notice else panic("a page that isn't won has a hint")
+
+  var lines = copy before.lines, letters = copy before.margin.letters
   match hint {
-    :dead_end(initial) | :clash(initial) => sheet.scrape(initial.letter)
-    :place(initial) => {
-      if sheet.margin.letters[initial.span.top] is some(other) { sheet.scrape(other) }
-      sheet.resize(initial.letter, initial.span)
+    :dead_end(initial) | :clash(initial) => {
+      game.scrape()
+      letters = letters.map(it => if it == initial.letter { none } else { it })
     }
-    :swap(one, other) => sheet.swap(one, other)
+    :place(initial) => {
+      game.choose(initial.letter)
+      letters = letters.map(it => if it == initial.letter { none } else { it })
+      for row in initial.span.top..=initial.span.bottom { letters[row] = initial.letter }
+    }
+    :swap(one, other) => {
+      game.tap_line(other)
+      lines.swap(one, other)
+    }
   }
+
+  expect game.notice is none
+  expect game.sheet.lines == lines and game.sheet.margin.letters == letters
+
+  var undone = copy game
+  undone.undo()
+  expect undone.sheet == before
 }
 
-fn follow_to_the_end(edit sheet: Sheet) {
+fn hints_win(sheet: Sheet) -> Bool {
+  var game = Game(sheet)
   for _ in 0..sheet.lines.size + 2 * sheet.puzzle.allowance {
-    if sheet.is_won() { return }
-    follow(edit sheet, next_hint(sheet) else panic("a page that isn't won has a hint"))
+    if not game.sheet.is_won() { follow(edit game) }
   }
+
+  game.sheet.is_won()
 }
 
 test "following the hints wins every page" {
   set_time_limit(120s)
+  for folio in sample_folios() { expect hints_win(Sheet(folio.entry().puzzle)) }
+}
+
+// Most of its letters come from the page's answers, since a hint would just scrape the others away.
+fn half_played(puzzle: Puzzle, edit rng: Rng) -> Sheet {
+  useful = solver.answers(puzzle).flat_map(answer => answer.groups.map(group => group.letter))
+  rows = puzzle.lines.size
+  var sheet = Sheet(puzzle)
+  for _ in 0..=rng.below(rows) {
+    letters = if rng.chance(0.8) { useful[..] } else { Letter.all[..] }
+    letter = letters[rng.below(letters.size)]
+    _ = sheet.paint(letter, Span.between(rng.below(rows), rng.below(rows))) catch _ {}
+    _ = sheet.swap(rng.below(rows), rng.below(rows)) catch _ {}
+  }
+
+  sheet
+}
+
+test "following the hints wins every page when it's half played" (seed: u32) {
+  set_time_limit(120s)
+  var rng = random.new(seed)
   for folio in sample_folios() {
-    var sheet = Sheet(folio.entry().puzzle)
-    follow_to_the_end(edit sheet)
-    expect sheet.is_won()
+    puzzle = folio.entry().puzzle
+    for _ in 0..10 { expect hints_win(half_played(puzzle, edit rng)) }
   }
 }
 
@@ -45,8 +90,7 @@ test "following the hints wins from any muddle" (
     _ = sheet.swap(one, other) catch _ {}
   }
 
-  follow_to_the_end(edit sheet)
-  expect sheet.is_won()
+  expect hints_win(sheet)
 }
 
 // This page can be finished with B and F, B and W, or G and F.
