@@ -15,10 +15,14 @@ pub type Game {
   pub readonly sheet: Sheet,
   pub readonly selection: Selection = :nothing,
   pub readonly notice: Notice? = none,
+  // The letter that a hint made the mark for. Like the mark, it outlasts a refusal's notice.
+  hinted_letter: Letter? = none,
   history: undo.History<Sheet> = undo.History<Sheet>.new(),
 }
-  // The rows that a hint names for a letter are the ones that are marked.
-  claim if @notice is some(:hint(:place(initial))) { @selection == :margin(initial.span) }
+  // The rows that a hint names for a letter are the ones that are marked for it.
+  claim if @notice is some(:hint(:place(initial))) {
+    @selection == :margin(initial.span) and @hinted_letter == initial.letter
+  }
 
 pub fn Game.new(sheet: Sheet) -> Game {
   var game = Game { sheet }
@@ -31,6 +35,7 @@ pub fn Game.new(sheet: Sheet) -> Game {
 pub fn Game.select(edit self, selection: Selection) {
   @selection = selection
   @notice = none
+  @hinted_letter = none
   if selection == :nothing and @sheet.puzzle.allowance == 1 and not @sheet.is_won() {
     @selection = :margin(Span.between(0, @sheet.lines.size - 1))
   }
@@ -107,6 +112,10 @@ pub fn Game.choose(edit self, letter: Letter) {
     }
   }
 
+  if @hinted_letter == letter {
+    return @make_move(:margin(span), sheet => sheet.resize(letter, span))
+  }
+
   @make_move(:margin(span), sheet => sheet.paint(letter, span))
 
   // The letter may have joined an initial that was already there.
@@ -142,6 +151,7 @@ pub fn Game.ask_for_hint(edit self) {
     :swap(row, _) => :line(row)
   }
 
+  @hinted_letter = if hint is :place(initial) { initial.letter } else { none }
   @notice = :hint(hint)
 }
 

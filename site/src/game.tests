@@ -109,3 +109,40 @@ test "a page with one leaf stays ready for a letter after a tap on its mark, or 
   game.choose(:b)
   expect game.sheet.is_won() and game.selection == :nothing
 }
+
+// The T is beside line 6, and a hint has marked lines 1 to 3 for it.
+fn hinted_game() -> Game {
+  var game = Game(Sheet(Puzzle.read("OTION *IME *ALLOW ERVE OOSE OAST URSE", 2)))
+  game.paint(:n, 3, 3)
+  game.paint(:t, 5, 5)
+  game.ask_for_hint()
+  expect game.notice == :hint(:place(Initial { letter: :t, span: Span.between(0, 2) }))
+  game
+}
+
+test "a letter that the hint didn't name joins its own initial as usual, and ends the hint" {
+  var game = hinted_game()
+  game.choose(:n)
+  expect sketch(game.sheet.margin) == "NNNN.T."
+  game.choose(:t)
+  expect game.notice == :refused(:used_twice(:t))
+}
+
+test "a hint ends when its mark is changed, even if it's then changed back" {
+  var game = hinted_game()
+  game.sweep(2, 1)
+  game.sweep(1, 2)
+  expect game.selection == :margin(Span.between(0, 2))
+  game.choose(:t)
+  expect game.notice == :refused(:used_twice(:t)) and sketch(game.sheet.margin) == "...N.T."
+}
+
+test "a refused tap leaves a hint's mark ready for its letter" {
+  var game = hinted_game()
+  game.choose(:r)
+  expect game.notice == :refused(:out_of_gold)
+  game.tap_line(1)
+  expect game.notice == :refused(:inked("IME"))
+  game.choose(:t)
+  expect sketch(game.sheet.margin) == "TTTN..."
+}

@@ -68,6 +68,15 @@ pub fn Sheet.resize(edit self, letter: Letter, span: Span) {
     every row, it in @margin.letters { (it == letter) == span.has(row) }
   }
 
+  // Its other rows become bare, and the other initials keep the rest of theirs.
+  claim if succeeds {
+    every row, it in old @margin.letters {
+      span.has(row) or @margin.letters[row] == if it == letter { none } else { it }
+    }
+  }
+
+  claim if succeeds { @margin.span_of(letter) == span }
+  claim never fails :used_twice(_)
   claim identical(self, Sheet { ..old self, margin: @margin })
 
   @margin = paid_for(@margin.without(letter), letter, span, @puzzle.allowance)
