@@ -1,5 +1,5 @@
 import random { Rng }
-import ./folio { sample_folios }
+import ./folio { Folio, sample_folios }
 import ./game { Game }
 import ./puzzle { Puzzle }
 import ./span { Span }
@@ -66,13 +66,20 @@ fn half_played(puzzle: Puzzle, edit rng: Rng) -> Sheet {
   sheet
 }
 
-test "following the hints wins every page when it's half played" (seed: u32) {
+test "following the hints wins every page when it's half played" {
   set_time_limit(120s)
-  var rng = random.new(seed)
+  var rng = random.new(1)
   for folio in sample_folios() {
     puzzle = folio.entry().puzzle
     for _ in 0..10 { expect hints_win(half_played(puzzle, edit rng)) }
   }
+}
+
+test "following the hints wins any page, however it's half played" (folio: Folio, seed: u32) {
+  set_time_limit(120s)
+  var rng = random.new(seed)
+  puzzle = folio.entry().puzzle
+  for _ in 0..10 { expect hints_win(half_played(puzzle, edit rng)) }
 }
 
 type Row = Int where 0 <= it < 6
