@@ -27,6 +27,9 @@ pub fn next_hint(sheet: Sheet) -> Hint? {
   }
 
   if strays.first() is some(stray) { return :clash(stray) }
+
+  // The sheet won't refuse this. With no strays there's gold for it, and since the initials above
+  // it are already right, it can't cut one in two.
   if goal.missing(sheet).first() is some(initial) { return :place(initial) }
 
   misplaced = goal.misplaced(sheet)
