@@ -22,7 +22,19 @@ spec fn is_unbroken(letters: [Letter?], letter: Letter) -> Bool {
   }
 }
 
-pub fn Margin.new(rows: Size) -> Margin { Margin { letters: List.filled(rows, none) } }
+// The initials that a player would count, going down the page. One begins at each row whose letter
+// isn't the one above it.
+pub spec fn count_initials(letters: [Letter?]) -> Int {
+  last = letters.last() else return 0
+  above = letters[..letters.size - 1]
+  count_initials(above) + Int(last is not none and above.last() != some(last))
+}
+
+pub fn Margin.new(rows: Size) -> Margin {
+  claim result.letters.size == rows and every letter in result.letters { letter is none }
+
+  Margin { letters: List.filled(rows, none) }
+}
 
 // Refuses a list in which any letter appears in two separate places.
 pub fn Margin.of(take letters: List<Letter?>) -> Margin {
@@ -66,6 +78,9 @@ pub fn Margin.initials(self) -> List<Initial> {
   // The player is charged for just the initials that are listed.
   claim result.size == @gold_used()
   claim every initial in result { @span_of(initial.letter) == initial.span }
+  claim every letter in Letter.all {
+    @letters.has(letter) == any initial in result { initial.letter == letter }
+  }
 
   var initials = List<Initial>()
   for index, letter in Letter.all {
@@ -78,7 +93,26 @@ pub fn Margin.initials(self) -> List<Initial> {
 }
 
 // An initial takes one leaf of gold, however tall it is.
-pub fn Margin.gold_used(self) -> Int { Letter.all.count(letter => @letters.has(letter)) }
+pub fn Margin.gold_used(self) -> Int {
+  claim result == count_initials(@letters)
+
+  proof one_initial_for_each_letter(@letters)
+  Letter.all.count(letter => @letters.has(letter))
+}
+
+proof fn one_initial_for_each_letter(letters: [Letter?]) {
+  require every letter in Letter.all { is_unbroken(letters, letter) }
+  claim count_initials(letters) == Letter.all.count(letter => letters.has(letter))
+
+  last = letters.last() else return
+  above = letters[..letters.size - 1]
+  one_initial_for_each_letter(above)
+  if last is some(new) and not above.has(new) {
+    count_differs_at(Letter.all, Int(new), it => letters.has(it), it => above.has(it))
+  } else {
+    count_same(Letter.all, it => letters.has(it), it => above.has(it))
+  }
+}
 
 // This margin with a letter beside each row of a span. The letter joins an initial of its own that
 // it touches, and takes rows from any other that it covers.

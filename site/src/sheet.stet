@@ -1,7 +1,7 @@
 // A page in the middle of being worked on, and the moves that a player can make on it.
 import ./letters { Letter }
 import ./lexicon
-import ./margin { Initial, Margin }
+import ./margin { Initial, Margin, count_initials }
 import ./puzzle { Line, Puzzle }
 import ./span { Span }
 
@@ -24,6 +24,7 @@ pub type Sheet {
 
 pub fn Sheet.new(puzzle: Puzzle) -> Sheet {
   claim result.puzzle == puzzle and result.lines == puzzle.lines
+  claim every letter in result.margin.letters { letter is none }
 
   Sheet { puzzle: copy puzzle, lines: copy puzzle.lines, margin: Margin(puzzle.lines.size) }
 }
@@ -104,6 +105,7 @@ pub fn Sheet.scrape(edit self, letter: Letter) {
 
 pub fn Sheet.gold_left(self) -> Int {
   claim 0 <= result <= @puzzle.allowance
+  claim result == @puzzle.allowance - count_initials(@margin.letters)
 
   @puzzle.allowance - @margin.gold_used()
 }
@@ -128,6 +130,11 @@ pub fn Sheet.is_finished(self, letter: Letter) -> Bool {
 }
 
 pub fn Sheet.finished_initials(self) -> List<Initial> {
+  claim every initial: Initial {
+    result.has(initial)
+      == (@margin.span_of(initial.letter) == initial.span and @is_finished(initial.letter))
+  }
+
   @margin.initials().filter(initial => @is_finished(initial.letter))
 }
 
