@@ -12,7 +12,7 @@ pub type Margin { pub readonly letters: List<Letter?> }
   // No initial is used twice: all the rows that have one letter are next to each other.
   claim every letter in Letter.all { is_unbroken(@letters, letter) }
 
-spec fn is_unbroken(letters: [Letter?], letter: Letter) -> Bool {
+pub spec fn is_unbroken(letters: [Letter?], letter: Letter) -> Bool {
   every top in 0..letters.size {
     every bottom in top..letters.size {
       every row in top..bottom {
@@ -30,6 +30,14 @@ pub spec fn count_initials(letters: [Letter?]) -> Int {
   count_initials(above) + Int(last is not none and above.last() != some(last))
 }
 
+pub spec fn with_letter(letters: [Letter?], letter: Letter, span: Span) -> [Letter?] {
+  range_list(0, letters.size).map(row => if span.has(row) { some(letter) } else { letters[row] })
+}
+
+pub spec fn without_letter(letters: [Letter?], letter: Letter) -> [Letter?] {
+  letters.map(it => if it == letter { none } else { it })
+}
+
 pub fn Margin.new(rows: Size) -> Margin {
   claim result.letters.size == rows and every letter in result.letters { letter is none }
 
@@ -40,6 +48,7 @@ pub fn Margin.new(rows: Size) -> Margin {
 pub fn Margin.of(take letters: List<Letter?>) -> Margin {
   claim succeeds == (every letter in Letter.all { is_unbroken(old letters, letter) })
   claim if succeeds { result.letters == old letters }
+  claim if fails repeated { not is_unbroken(old letters, repeated.letter) }
 
   for letter in Letter.all {
     span = extent(letters, letter) else continue
@@ -118,6 +127,9 @@ proof fn one_initial_for_each_letter(letters: [Letter?]) {
 // it touches, and takes rows from any other that it covers.
 pub fn Margin.painted(self, letter: Letter, span: Span) -> Margin {
   require span.bottom < @letters.size
+  spec wanted = with_letter(@letters, letter, span)
+  claim if fails repeated { not is_unbroken(wanted, repeated.letter) }
+  claim if succeeds { result.letters == wanted }
   claim if succeeds {
     result.letters.size == @letters.size and every row in 0..@letters.size {
       result.letters[row] == if span.has(row) { some(letter) } else { @letters[row] }
@@ -126,16 +138,21 @@ pub fn Margin.painted(self, letter: Letter, span: Span) -> Margin {
 
   var letters = copy @letters
   for row in span.top..=span.bottom { letters[row] = letter }
+  prove letters == wanted
   Margin.of(letters)
 }
 
 pub fn Margin.without(self, letter: Letter) -> Margin {
-  claim result.letters == @letters.map(it => if it == letter { none } else { it })
-  claim result.gold_used() <= @gold_used()
+  claim result.letters == without_letter(@letters, letter)
+  claim result.gold_used() == @gold_used() - Int(@letters.has(letter))
 
   letters = @letters.map(it => if it == letter { none } else { it })
   prove every other in Letter.all {
-    if letters.has(other) { @letters.has(other) }
+    letters.has(other) == (other != letter and @letters.has(other))
+  }
+
+  prove Letter.all.count(it => letters.has(it)) == @gold_used() - Int(@letters.has(letter)) by {
+    count_differs_at(Letter.all, Int(letter), it => letters.has(it), it => @letters.has(it))
   }
 
   Margin { letters }

@@ -1,7 +1,7 @@
 // A page in the middle of being worked on, and the moves that a player can make on it.
 import ./letters { Letter }
 import ./lexicon
-import ./margin { Initial, Margin, count_initials }
+import ./margin { Initial, Margin, count_initials, is_unbroken, with_letter, without_letter }
 import ./puzzle { Line, Puzzle }
 import ./span { Span }
 
@@ -21,6 +21,21 @@ pub type Sheet {
   }
   // No more gold is ever spent than the page allows.
   claim @margin.gold_used() <= @puzzle.allowance
+
+// The only two things that the rules ask of the initials, until the words are read.
+pub spec fn is_legal(letters: [Letter?], allowance: Int) -> Bool {
+  count_initials(letters) <= allowance
+    and every letter in Letter.all { is_unbroken(letters, letter) }
+}
+
+// Whether the reason that's given for refusing these initials is a real one.
+spec fn is_true_of(refusal: Refusal, letters: [Letter?], allowance: Int) -> Bool {
+  match refusal {
+    :used_twice(letter) | :cut_in_two(letter) => not is_unbroken(letters, letter)
+    :out_of_gold => count_initials(letters) > allowance
+    :inked(_) => false
+  }
+}
 
 pub fn Sheet.new(puzzle: Puzzle) -> Sheet {
   claim result.puzzle == puzzle and result.lines == puzzle.lines
@@ -51,11 +66,16 @@ pub fn Sheet.swap(edit self, one: Size, other: Size) {
 // Puts a letter beside some rows, whether or not it makes words of them yet.
 pub fn Sheet.paint(edit self, letter: Letter, span: Span) {
   require span.bottom < @lines.size
-  claim if fails { identical(self, old self) }
+  spec wanted = with_letter(old @margin.letters, letter, span)
+  claim succeeds == is_legal(wanted, @puzzle.allowance)
+  claim if fails { identical(self, old self) } else { @margin.letters == wanted }
+  claim if fails refusal { is_true_of(refusal, wanted, @puzzle.allowance) }
+
   claim if succeeds {
     every row in span.top..=span.bottom { @margin.letters[row] == letter }
   }
 
+  claim every row, it in old @margin.letters { span.has(row) or @margin.letters[row] == it }
   claim identical(self, Sheet { ..old self, margin: @margin })
 
   @margin = paid_for(@margin, letter, span, @puzzle.allowance)
@@ -64,7 +84,10 @@ pub fn Sheet.paint(edit self, letter: Letter, span: Span) {
 // Makes an initial stand beside just these rows.
 pub fn Sheet.resize(edit self, letter: Letter, span: Span) {
   require span.bottom < @lines.size
-  claim if fails { identical(self, old self) }
+  spec wanted = with_letter(without_letter(old @margin.letters, letter), letter, span)
+  claim succeeds == is_legal(wanted, @puzzle.allowance)
+  claim if fails { identical(self, old self) } else { @margin.letters == wanted }
+  claim if fails refusal { is_true_of(refusal, wanted, @puzzle.allowance) }
   claim if succeeds {
     every row, it in @margin.letters { (it == letter) == span.has(row) }
   }
@@ -85,6 +108,10 @@ pub fn Sheet.resize(edit self, letter: Letter, span: Span) {
 
 fn paid_for(margin: Margin, letter: Letter, span: Span, allowance: Int) -> Margin {
   require span.bottom < margin.letters.size
+  spec wanted = with_letter(margin.letters, letter, span)
+  claim succeeds == is_legal(wanted, allowance)
+  claim if succeeds { result.letters == wanted }
+  claim if fails refusal { is_true_of(refusal, wanted, allowance) }
 
   painted = margin.painted(letter, span) catch repeated {
     if repeated.letter == letter { fail Refusal.used_twice(letter) }
@@ -98,6 +125,8 @@ fn paid_for(margin: Margin, letter: Letter, span: Span, allowance: Int) -> Margi
 // Takes an initial off the page, which gives its gold back.
 pub fn Sheet.scrape(edit self, letter: Letter) {
   claim not @margin.letters.has(letter)
+  claim @margin.letters == without_letter(old @margin.letters, letter)
+  claim @gold_left() == old @gold_left() + Int(old @margin.letters.has(letter))
   claim identical(self, Sheet { ..old self, margin: @margin })
 
   @margin = @margin.without(letter)

@@ -1,3 +1,5 @@
+import random { Rng }
+import ./book
 import ./margin { sketch }
 
 fn endings(sheet: Sheet) -> Text { sheet.lines.map(line => line.ending).join(" ") }
@@ -47,54 +49,106 @@ test "a refusal says which initial is in the way" {
   expect sheet.paint(:s, Span.at(1)) fails Refusal.cut_in_two(:b)
 }
 
-type Row = Int where 0 <= it < 5
-type Ink = b | g | q
-type Move = swap(Row, Row) | paint(Ink, Row, Row) | resize(Ink, Row, Row) | scrape(Ink)
+type Move =
+  | swap(Size, Size)
+  | paint(Letter, Size, Size)
+  | resize(Letter, Size, Size)
+  | scrape(Letter)
 
-fn Ink.letter(self) -> Letter { Letter.read(@name) else panic("each ink is a letter") }
+// The model keeps a line as "RAIN" or "*LOW", and the margin as plain bytes.
+data Model { order: List<Text>, marks: List<u8>, allowance: Int }
 
-// The model keeps the margin as plain bytes, and allows two runs that have different letters.
-fn model_paint(before: [u8], ink: Ink, one: Row, other: Row) -> List<u8>? {
-  capital = ink.name.upper_ascii()[0]
-  after = List.filled_by(5, row => {
-    if min(one, other) <= row <= max(one, other) { capital } else { before[row] }
-  })
-
-  var runs = List<u8>()
-  for row, mark in after {
-    if mark != '.' and (row == 0 or after[row - 1] != mark) { runs.push(mark) }
-  }
-
-  if runs.size <= 2 and Set.of(runs).size == runs.size { after } else { none }
+fn Model.of(puzzle: Puzzle) -> Model {
+  order = puzzle.lines.map(line => if line.is_inked { "*{line.ending}" } else { line.ending })
+  Model { marks: List.filled(order.size, u8('.')), order, allowance: puzzle.allowance }
 }
 
-fn model_scrape(before: [u8], ink: Ink) -> List<u8> { before.replace(ink.name.upper_ascii(), ".") }
+fn runs(marks: [u8]) -> List<u8> {
+  var found = List<u8>()
+  for row, mark in marks {
+    if mark != '.' and (row == 0 or marks[row - 1] != mark) { found.push(mark) }
+  }
+
+  found
+}
+
+// Returns none if the move breaks a rule.
+fn Model.after(self, move: Move) -> Model? {
+  var next = copy self
+  if move is :resize(letter, _, _) | :scrape(letter) {
+    next.marks = @marks.replace(letter.capital(), ".")
+  }
+
+  if move is :paint(letter, one, other) | :resize(letter, one, other) {
+    for row in min(one, other)..=max(one, other) { next.marks[row] = letter.capital()[0] }
+  }
+
+  if move is :swap(one, other) {
+    if @order[one].starts_with("*") or @order[other].starts_with("*") { return none }
+    next.order.swap(one, other)
+  }
+
+  initials = runs(next.marks)
+  if initials.size <= @allowance and Set.of(initials).size == initials.size { next } else { none }
+}
+
+fn Sheet.make(edit self, move: Move) {
+  match move {
+    :swap(one, other) => @swap(one, other)
+    :paint(letter, one, other) => @paint(letter, Span.between(one, other))
+    :resize(letter, one, other) => @resize(letter, Span.between(one, other))
+    :scrape(letter) => @scrape(letter)
+  }
+}
+
+fn compare_with_model(puzzle: Puzzle, moves: [Move]) {
+  var sheet = Sheet(puzzle), model = Model.of(puzzle)
+  for move in moves {
+    var is_refused = false
+    sheet.make(move) catch _ { is_refused = true }
+    expect is_refused == (model.after(move) is none)
+
+    model = model.after(move) else model
+    expect endings(sheet) == model.order.join(" ").replace("*", "")
+    expect sketch(sheet.margin) == model.marks.utf8_lossy()
+    expect sheet.gold_left() == model.allowance - runs(model.marks).size
+  }
+}
+
+// With only three letters and five rows, generated moves often get in each other's way.
+fn crowded(move: Move) -> Move {
+  inks = [Letter.b, :g, :q]
+  match move {
+    :swap(one, other) => :swap(one % 5, other % 5)
+    :paint(letter, one, other) => :paint(inks[Int(letter) % 3], one % 5, other % 5)
+    :resize(letter, one, other) => :resize(inks[Int(letter) % 3], one % 5, other % 5)
+    :scrape(letter) => :scrape(inks[Int(letter) % 3])
+  }
+}
 
 test "every move does what a plain model does" (moves: List<Move>) {
-  var sheet = Sheet(Puzzle.read("RAIN UILL *LOW *RAVE ROOM", 2))
-  var order: List<Text> = ["RAIN", "UILL", "LOW", "RAVE", "ROOM"]
-  var marks = List.filled(5, u8('.'))
-  for move in moves {
-    match move {
-      :swap(one, other) => {
-        _ = sheet.swap(one, other) catch _ {}
-        if one is 0 | 1 | 4 and other is 0 | 1 | 4 { order.swap(one, other) }
-      }
-      :paint(ink, one, other) => {
-        _ = sheet.paint(ink.letter(), Span.between(one, other)) catch _ {}
-        marks = model_paint(marks, ink, one, other) else marks
-      }
-      :resize(ink, one, other) => {
-        _ = sheet.resize(ink.letter(), Span.between(one, other)) catch _ {}
-        marks = model_paint(model_scrape(marks, ink), ink, one, other) else marks
-      }
-      :scrape(ink) => {
-        sheet.scrape(ink.letter())
-        marks = model_scrape(marks, ink)
-      }
-    }
+  compare_with_model(Puzzle.read("RAIN UILL *LOW *RAVE ROOM", 2), moves.map(crowded))
+}
 
-    expect endings(sheet) == order.join(" ")
-    expect sketch(sheet.margin) == marks.utf8_lossy()
+// Most spans are short, since a tall one wipes out the initials that would use up the gold.
+fn random_move(letters: [Letter], rows: Size, edit rng: Rng) -> Move {
+  letter = letters[rng.below(letters.size)]
+  one = rng.below(rows)
+  other = if rng.chance(0.8) { min(one + rng.below(3), rows - 1) } else { rng.below(rows) }
+  match rng.below(8) {
+    0 => :swap(one, rng.below(rows))
+    1 => :scrape(letter)
+    2 | 3 => :resize(letter, one, other)
+    else => :paint(letter, one, other)
+  }
+}
+
+test "the model agrees on every page of the book, with any letters and any gold" (seed: u32) {
+  var rng = random.new(seed)
+  for entry in book.entries {
+    puzzle = Puzzle { ..entry.puzzle, allowance: rng.below(7) }
+    letters = rng.sample(Letter.all, puzzle.allowance + 2)
+    moves = List.filled_by(30, _ => random_move(letters, puzzle.lines.size, edit rng))
+    compare_with_model(puzzle, moves)
   }
 }
