@@ -15,7 +15,7 @@ test "some endings take one letter, and an unknown one takes none" {
   expect letters_for("ZZZ").is_empty() and letters_for("").is_empty()
 }
 
-test "no ending is listed twice" { expect letters_by_ending.size == families.size }
+test "no ending is listed twice" { expect lookup.letters_by_ending.size == families.size }
 
 // This fails if a word is put on the wrong line, or misspelled in its ending.
 test "the words that are accepted are exactly those in the file" {
@@ -26,4 +26,19 @@ test "the words that are accepted are exactly those in the file" {
   })
 
   expect accepted.sorted() == listed.map(word => "{word}").sorted()
+}
+
+test "a table that lacks a word, or has one too many, doesn't agree with the words" {
+  words = ["brain", "grain"].map(word => split_word(word))
+  letters: List<Letter> = each([:b, :g], [:b], [:b, :g, :t], [])
+  expect agree(Map.of(["RAIN"], ending => ("{ending}", letters)), words) == (letters == [:b, :g])
+}
+
+// The composer draws an everyday letter from any family.
+test "each family has an everyday word, and gets a flower only if it has no other word" {
+  for family in families {
+    expect not family.everyday.is_empty()
+    expect takes_one_letter(family.ending)
+      == (listed_words.count(word => word.1 == family.ending) == 1)
+  }
 }
