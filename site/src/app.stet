@@ -45,7 +45,7 @@ view Scriptorium(open: Folio) {
 
   fn press(key: KeyEvent) {
     if @listener.press(key, keys.commands) is some(command) { return command.perform(edit @game) }
-    if key.ctrl or key.meta or key.alt or @game.sheet.is_won() { return }
+    if key.ctrl or key.meta or key.alt { return }
     if Letter.read(key.key) is some(letter) { @game.choose(letter) }
   }
 

@@ -1,5 +1,5 @@
 import test_tabs { BrowserTab, css, wait }
-import ./app { endings, is_gilded, open_page, paint, status }
+import ./app { endings, initials, is_gilded, open_page, paint, status }
 
 with test_tabs
 
@@ -88,4 +88,15 @@ test "a press that wobbles but stays in its row is a tap" {
   }
 
   expect status(tab) == "Choose a letter for lines 4 to 6."
+}
+
+test "a drag that's still held when a typed letter wins the page does nothing" {
+  tab = open_page("1")
+  (from, to) = each((line(1), line(3)), ("Margin of line 1", "Margin of line 2"))
+  hold_over(tab, from, to)
+  tab.press("b")
+  expect is_gilded(tab, "B")
+  tab.pointer_up()
+  expect endings(tab) == "RAIN LOW RAVE" and initials(tab) == "BBB"
+  expect status(tab) == "Every line makes a word. The page is finished!"
 }

@@ -23,6 +23,11 @@ pub type Game {
   claim if @notice is some(:hint(:place(initial))) {
     @selection == :margin(initial.span) and @hinted_letter == initial.letter
   }
+  // A won page is locked until Undo or Start over, and nothing on it is marked or complained of.
+  claim every pub method except [undo, start_over] {
+    if (old @sheet).is_won() { identical(@sheet, old @sheet) }
+  }
+  claim if @sheet.is_won() { @selection == :nothing and @notice is none }
 
 pub fn Game.new(sheet: Sheet) -> Game {
   var game = Game { sheet }
@@ -33,16 +38,19 @@ pub fn Game.new(sheet: Sheet) -> Game {
 // If there's only one leaf, its initial has to stand beside every line, so they're all marked
 // whenever nothing else is.
 pub fn Game.select(edit self, selection: Selection) {
+  @unmark()
+  if @sheet.is_won() { return }
+
   @selection = selection
-  @notice = none
-  @hinted_letter = none
-  if selection == :nothing and @sheet.puzzle.allowance == 1 and not @sheet.is_won() {
+  if selection == :nothing and @sheet.puzzle.allowance == 1 {
     @selection = :margin(Span.between(0, @sheet.lines.size - 1))
   }
 }
 
 // The first tap picks a line up, and the second says where it goes.
 pub fn Game.tap_line(edit self, row: Size) {
+  if @sheet.is_won() { return }
+
   line = @sheet.lines[row]
   if line.is_inked {
     @notice = :refused(:inked(line.ending))
@@ -103,6 +111,8 @@ pub fn Game.choose(edit self, letter: Letter) {
 
   claim @sheet.lines == old @sheet.lines
 
+  if @sheet.is_won() { return }
+
   span = match @selection {
     :margin(marked) => marked
     :line(row) => Span.at(row)
@@ -145,6 +155,8 @@ pub fn Game.scrape(edit self) {
 pub fn Game.ask_for_hint(edit self) {
   claim identical(@sheet, old @sheet)
 
+  if @sheet.is_won() { return }
+
   hint = hints.next_hint(@sheet) else return
   @selection = match hint {
     :dead_end(initial) | :clash(initial) | :place(initial) => :margin(initial.span)
@@ -155,25 +167,40 @@ pub fn Game.ask_for_hint(edit self) {
   @notice = :hint(hint)
 }
 
-pub fn Game.start_over(edit self) { @make_move(:nothing, sheet => sheet = Sheet(sheet.puzzle)) }
+pub fn Game.start_over(edit self) { @move_to(Sheet(@sheet.puzzle), :nothing) }
 
 pub fn Game.is_untouched(self) -> Bool { @sheet == Sheet(@sheet.puzzle) }
 
 pub fn Game.can_undo(self) -> Bool { @history.can_undo() }
 
 pub fn Game.undo(edit self) {
+  @unmark()
   @history.undo(edit @sheet)
   @select(:nothing)
 }
 
 // A move that's refused keeps the selection, so that the player can try something else there.
 fn Game.make_move(edit self, selection: Selection, move: fn(edit Sheet) fails Refusal) {
+  // A drag can end after a typed letter has won the page.
+  if @sheet.is_won() { return }
+
   var sheet = @sheet
   move(edit sheet) catch refusal {
     @notice = :refused(refusal)
     return
   }
 
+  @move_to(sheet, selection)
+}
+
+fn Game.move_to(edit self, take sheet: Sheet, selection: Selection) {
+  @unmark()
   if sheet != @sheet { @history.record(replace(edit @sheet, sheet)) }
-  @select(if @sheet.is_won() { :nothing } else { selection })
+  @select(selection)
+}
+
+fn Game.unmark(edit self) {
+  @selection = :nothing
+  @notice = none
+  @hinted_letter = none
 }

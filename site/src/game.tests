@@ -146,3 +146,35 @@ test "a refused tap leaves a hint's mark ready for its letter" {
   game.choose(:t)
   expect sketch(game.sheet.margin) == "TTTN..."
 }
+
+fn won_game() -> Game {
+  var game = fresh_game()
+  game.swap(0, 1)
+  game.paint(:q, 0, 0)
+  game.paint(:b, 1, 4)
+  expect game.sheet.is_won()
+  game
+}
+
+test "a won page ignores every gesture" {
+  var game = won_game()
+  match each(0..8) {
+    0 => game.swap(0, 4)
+    1 => game.sweep(4, 2)
+    2 => game.tap_line(0)
+    3 => game.tap_line(2)
+    4 => game.tap_margin(2)
+    5 => game.paint(:g, 1, 4)
+    6 => game.scrape()
+    else => game.ask_for_hint()
+  }
+
+  expect game == won_game()
+}
+
+test "Undo and Start over each unlock a won page" {
+  var game = won_game()
+  if each(true, false) { game.undo() } else { game.start_over() }
+  game.paint(:g, 1, 2)
+  expect sketch(game.sheet.margin).ends_with("GG..")
+}
