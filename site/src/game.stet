@@ -23,6 +23,17 @@ pub type Game {
   claim if @notice is some(:hint(:place(initial))) {
     @selection == :margin(initial.span) and @hinted_letter == initial.letter
   }
+  // No gesture, Undo or Start over changes which page this is, or how much gold it has.
+  claim every pub method { @sheet.puzzle == old @sheet.puzzle }
+  // Whatever changes the sheet is one move, which one Undo takes back.
+  claim every pub method except [undo] {
+    if @sheet == old @sheet {
+      identical(@history, old @history)
+    } else {
+      @previous_sheet() == old @sheet
+    }
+  }
+  claim @history.max_steps > 0
   // A won page is locked until Undo or Start over, and nothing on it is marked or complained of.
   claim every pub method except [undo, start_over] {
     if (old @sheet).is_won() { identical(@sheet, old @sheet) }
@@ -30,6 +41,8 @@ pub type Game {
   claim if @sheet.is_won() { @selection == :nothing and @notice is none }
 
 pub fn Game.new(sheet: Sheet) -> Game {
+  claim result.sheet == sheet
+
   var game = Game { sheet }
   game.select(:nothing)
   game
@@ -167,15 +180,33 @@ pub fn Game.ask_for_hint(edit self) {
   @notice = :hint(hint)
 }
 
-pub fn Game.start_over(edit self) { @move_to(Sheet(@sheet.puzzle), :nothing) }
+pub fn Game.start_over(edit self) {
+  claim @sheet.lines == @sheet.puzzle.lines
+  claim every letter in @sheet.margin.letters { letter is none }
+
+  @move_to(Sheet(@sheet.puzzle), :nothing)
+}
 
 pub fn Game.is_untouched(self) -> Bool { @sheet == Sheet(@sheet.puzzle) }
+
+// The sheet that Undo would bring back.
+fn Game.previous_sheet(self) -> Sheet {
+  var history = copy @history, sheet = copy @sheet
+  history.undo(edit sheet)
+  sheet
+}
 
 pub fn Game.can_undo(self) -> Bool { @history.can_undo() }
 
 pub fn Game.undo(edit self) {
+  claim @sheet == (old self).previous_sheet()
+
+  puzzle = copy @sheet.puzzle
   @unmark()
   @history.undo(edit @sheet)
+
+  // A history keeps its steps private, so no claim can say that they're all of this page.
+  if @sheet.puzzle != puzzle { panic("Undo brought back another page") }
   @select(:nothing)
 }
 

@@ -1,3 +1,4 @@
+import ./book
 import ./margin { sketch }
 import ./puzzle { Puzzle }
 
@@ -177,4 +178,63 @@ test "Undo and Start over each unlock a won page" {
   if each(true, false) { game.undo() } else { game.start_over() }
   game.paint(:g, 1, 2)
   expect sketch(game.sheet.margin).ends_with("GG..")
+}
+
+// Rows and letters are numbers here, and are wrapped to fit whichever page is being played.
+type Gesture =
+  | tap_line(u8)
+  | tap_margin(u8)
+  | swap(u8, u8)
+  | sweep(u8, u8)
+  | choose(u8)
+  | follow_hint
+  | ask_for_hint
+  | scrape
+  | put_down
+  | start_over
+  | undo
+
+fn Game.perform(edit self, gesture: Gesture) {
+  rows = @sheet.lines.size
+  match gesture {
+    :tap_line(row) => @tap_line(Int(row) % rows)
+    :tap_margin(row) => @tap_margin(Int(row) % rows)
+    :swap(one, other) => @swap(Int(one) % rows, Int(other) % rows)
+    :sweep(from, to) => @sweep(Int(from) % rows, Int(to) % rows)
+    :choose(index) => @choose(Letter.all[Int(index) % 26])
+    :follow_hint => {
+      @ask_for_hint()
+      match copy @notice {
+        some(:hint(:place(initial))) => @choose(initial.letter)
+        some(:hint(:swap(_, other))) => @tap_line(other)
+        else => @scrape()
+      }
+    }
+    :ask_for_hint => @ask_for_hint()
+    :scrape => @scrape()
+    :put_down => @select(:nothing)
+    :start_over => @start_over()
+    :undo => @undo()
+  }
+}
+
+type EarlyPage = Int where 0 <= it < 6
+
+test "after any gestures, Undo goes back through every move to the fresh page" (
+  page: EarlyPage,
+  gestures: List<Gesture>,
+) {
+  var game = Game(Sheet(book.entries[page].puzzle)), sheets: List<Sheet> = [game.sheet]
+  for gesture in gestures + List.filled(gestures.size, Gesture.undo) {
+    game.perform(gesture)
+    if gesture is :undo {
+      if sheets.size > 1 { _ = sheets.pop() }
+    } else if sheets.last() != game.sheet {
+      sheets.push(game.sheet)
+    }
+
+    expect sheets.last() == game.sheet and game.can_undo() == (sheets.size > 1)
+  }
+
+  expect game.is_untouched()
 }

@@ -34,6 +34,8 @@ pub fn Progress.record(edit self, page: Folio, sheet: Sheet) {
 
 // The page as it was left, or a fresh one if what was saved doesn't fit it.
 pub fn Progress.resume(self, page: Folio, puzzle: Puzzle) -> Sheet {
+  claim result.puzzle == puzzle
+
   rows = @work.get(page.id()) else return Sheet(puzzle)
   (replay(rows, puzzle) catch _ { none }) else Sheet(puzzle)
 }
