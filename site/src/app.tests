@@ -236,3 +236,16 @@ test "the last page is won by an answer that was worked out by hand" {
   expect tab.count(css(".gilded")) == 5 and tab.is_visible("No gold left")
   expect status(tab) == "Every line makes a word. The page is finished!"
 }
+
+test "a hinted letter still moves to its rows after a wrong letter and a tap on ink" {
+  tab = open_page("4")
+  paint(tab, "N", 4, 4)
+  paint(tab, "T", 6, 6)
+  tab.click("Hint")
+  tab.click("R")
+  expect status(tab) == "There's no gold left. Make an initial taller, or scrape one away."
+  tap_line(tab, "IME")
+  expect status(tab) == "IME is already inked, so it can't move."
+  tab.click("T")
+  expect initials(tab) == "TTTN..."
+}

@@ -15,13 +15,20 @@ pub type Game {
   pub readonly sheet: Sheet,
   pub readonly selection: Selection = :nothing,
   pub readonly notice: Notice? = none,
-  // The letter that a hint made the mark for. Like the mark, it outlasts a refusal's notice.
-  hinted_letter: Letter? = none,
+  // The initial that a hint made the mark for. Like the mark, it outlasts a refusal's notice.
+  hinted: Initial? = none,
   history: undo.History<Sheet> = undo.History<Sheet>.new(),
 }
   // The rows that a hint names for a letter are the ones that are marked for it.
-  claim if @notice is some(:hint(:place(initial))) {
-    @selection == :margin(initial.span) and @hinted_letter == initial.letter
+  claim if @notice is some(:hint(:place(initial))) { @hinted == initial }
+  claim if @hinted is some(initial) { @selection == :margin(initial.span) }
+  // A refusal changes only the notice, so a hint lasts through any number of them.
+  claim every pub method {
+    if @notice is some(:refused(_)) { identical(self, Game { ..old self, notice: @notice }) }
+  }
+  // Only Hint starts a hint, and none outlasts a move.
+  claim every pub method except [ask_for_hint] {
+    @hinted is none or (@hinted == old @hinted and @sheet == old @sheet)
   }
   // No gesture, Undo or Start over changes which page this is, or how much gold it has.
   claim every pub method { @sheet.puzzle == old @sheet.puzzle }
@@ -117,7 +124,7 @@ pub fn Game.sweep(edit self, from: Size, to: Size) {
 
 pub fn Game.choose(edit self, letter: Letter) {
   // A hinted letter ends up just where the hint said, and its own old rows are never in the way.
-  claim if old @notice is some(:hint(:place(hinted))) and hinted.letter == letter {
+  claim if old @hinted is some(hinted) and hinted.letter == letter {
     @sheet.margin.span_of(letter) == hinted.span
       or @notice is some(:refused(:cut_in_two(_) | :out_of_gold))
   }
@@ -135,7 +142,7 @@ pub fn Game.choose(edit self, letter: Letter) {
     }
   }
 
-  if @hinted_letter == letter {
+  if @hinted?.letter == letter {
     return @make_move(:margin(span), sheet => sheet.resize(letter, span))
   }
 
@@ -176,7 +183,7 @@ pub fn Game.ask_for_hint(edit self) {
     :swap(row, _) => :line(row)
   }
 
-  @hinted_letter = if hint is :place(initial) { initial.letter } else { none }
+  @hinted = if hint is :place(initial) { initial } else { none }
   @notice = :hint(hint)
 }
 
@@ -233,5 +240,5 @@ fn Game.move_to(edit self, take sheet: Sheet, selection: Selection) {
 fn Game.unmark(edit self) {
   @selection = :nothing
   @notice = none
-  @hinted_letter = none
+  @hinted = none
 }
