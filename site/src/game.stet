@@ -2,8 +2,8 @@
 import extra/undo
 import ./hints { Hint }
 import ./letters { Letter }
-import ./margin { Initial }
-import ./sheet { Refusal, Sheet }
+import ./margin { Initial, with_letter, without_letter }
+import ./sheet { Refusal, Sheet, is_legal }
 import ./span { Span }
 
 pub type Selection = nothing | line(Size) | margin(Span)
@@ -47,6 +47,16 @@ pub type Game {
   }
   claim if @sheet.is_won() { @selection == :nothing and @notice is none }
 
+// What asking for these initials has to lead to. The player gets them if they're legal, and is told
+// why not if they aren't.
+spec fn is_outcome(before: Sheet, wanted: [Letter?], after: Game) -> Bool {
+  if is_legal(wanted, before.puzzle.allowance) {
+    after.sheet.margin.letters == wanted and after.notice is none
+  } else {
+    after.notice is some(:refused(_))
+  }
+}
+
 pub fn Game.new(sheet: Sheet) -> Game {
   claim result.sheet == sheet
 
@@ -58,6 +68,9 @@ pub fn Game.new(sheet: Sheet) -> Game {
 // If there's only one leaf, its initial has to stand beside every line, so they're all marked
 // whenever nothing else is.
 pub fn Game.select(edit self, selection: Selection) {
+  claim if selection != :nothing and not @sheet.is_won() { @selection == selection }
+  claim identical(self, Game { ..old self, selection: @selection, notice: none, hinted: none })
+
   @unmark()
   if @sheet.is_won() { return }
 
@@ -82,11 +95,22 @@ pub fn Game.tap_line(edit self, row: Size) {
 }
 
 pub fn Game.swap(edit self, one: Size, other: Size) {
+  require one < @sheet.lines.size and other < @sheet.lines.size
+  spec before = old @sheet
+  claim if not (before.is_won() or before.lines[one].is_inked or before.lines[other].is_inked) {
+    @sheet.lines[one] == before.lines[other] and @sheet.lines[other] == before.lines[one]
+  }
+
+  claim every row, line in before.lines { row == one or row == other or @sheet.lines[row] == line }
+  claim @sheet.margin == before.margin
+
   @make_move(:nothing, sheet => sheet.swap(one, other))
 }
 
 // A tap selects an initial or marks a bare row, and a second tap marks the bare rows in between.
 pub fn Game.tap_margin(edit self, row: Size) {
+  claim identical(@sheet, old @sheet)
+
   var span = @span_at(row)
   if @selection is :margin(marked) {
     if marked.has(row) { return @select(:nothing) }
@@ -101,6 +125,9 @@ pub fn Game.tap_margin(edit self, row: Size) {
 // The rows that a drag along the margin takes in. One that starts on an initial, or on rows that
 // are already marked, pulls an end of that.
 pub fn Game.swept(self, from: Size, to: Size) -> Span {
+  require from < @sheet.lines.size
+  claim never panics
+
   span = @span_at(from)
   if to < span.top or (from == span.top and to <= span.bottom) {
     Span { top: to, bottom: span.bottom }
@@ -117,6 +144,18 @@ fn Game.span_at(self, row: Size) -> Span {
 }
 
 pub fn Game.sweep(edit self, from: Size, to: Size) {
+  require from < @sheet.lines.size
+  spec before = old @sheet
+  claim if before.margin.letters[from] is some(pulled) and not before.is_won() {
+    wanted =
+      with_letter(without_letter(before.margin.letters, pulled), pulled, (old self).swept(from, to))
+    is_outcome(before, wanted, self)
+  } else {
+    @sheet == before
+  }
+
+  claim @sheet.lines == before.lines
+
   span = @swept(from, to)
   letter = @sheet.margin.letters[from] else return @select(:margin(span))
   @make_move(:margin(span), sheet => sheet.resize(letter, span))
@@ -127,6 +166,16 @@ pub fn Game.choose(edit self, letter: Letter) {
   claim if old @hinted is some(hinted) and hinted.letter == letter {
     @sheet.margin.span_of(letter) == hinted.span
       or @notice is some(:refused(:cut_in_two(_) | :out_of_gold))
+  }
+
+  claim if old @selection is :margin(marked) {
+    letters = old @sheet.margin.letters
+    kept = if old @hinted?.letter == letter { without_letter(letters, letter) } else { letters }
+    is_outcome(old @sheet, with_letter(kept, letter, marked), self)
+  }
+
+  claim if old @selection is :line(row) {
+    is_outcome(old @sheet, with_letter(old @sheet.margin.letters, letter, Span.at(row)), self)
   }
 
   claim @sheet.lines == old @sheet.lines
@@ -159,15 +208,55 @@ pub fn Game.selected_initials(self) -> List<Initial> {
 }
 
 fn Game.initials_in(self, span: Span) -> List<Initial> {
-  @sheet.margin.initials().filter(it => it.span.top <= span.bottom and span.top <= it.span.bottom)
+  claim every letter in Letter.all {
+    (any initial in result { initial.letter == letter })
+      == any row, it in @sheet.margin.letters { span.has(row) and it == letter }
+  }
+
+  initials = @sheet.margin.initials()
+
+  // Where two spans overlap, the lower of their tops is in both.
+  prove every it in initials {
+    row = max(it.span.top, span.top)
+    if row <= it.span.bottom { @sheet.margin.letters[row] == it.letter }
+  }
+
+  initials.filter(it => it.span.top <= span.bottom and span.top <= it.span.bottom)
+}
+
+// Whether any of this letter's rows are marked.
+spec fn is_marked(game: Game, letter: Letter?) -> Bool {
+  game.selection is :margin(span)
+    and any row, it in game.sheet.margin.letters { span.has(row) and it == letter }
 }
 
 pub fn Game.scrape(edit self) {
+  spec letters = old @sheet.margin.letters
+  claim every row, it in letters {
+    @sheet.margin.letters[row] == if is_marked(old self, it) { none } else { it }
+  }
+
+  claim @sheet.lines == old @sheet.lines
+
   initials = @selected_initials()
+  prove every it in letters {
+    if it is some(letter) {
+      is_marked(self, it) == any initial in initials { initial.letter == letter }
+    }
+  }
+
   if initials.is_empty() { return }
 
   @make_move(:nothing, sheet => {
-    for initial in initials { sheet.scrape(initial.letter) }
+    for done, initial in initials {
+      invariant sheet.puzzle == @sheet.puzzle
+      invariant every row, it in letters {
+        is_gone = it is some(letter) and any gone in initials[..done] { gone.letter == letter }
+        sheet.margin.letters[row] == if is_gone { none } else { it }
+      }
+
+      sheet.scrape(initial.letter)
+    }
   })
 }
 
@@ -232,6 +321,13 @@ fn Game.make_move(edit self, selection: Selection, move: fn(edit Sheet) fails Re
 }
 
 fn Game.move_to(edit self, take sheet: Sheet, selection: Selection) {
+  claim @sheet == old sheet and @notice is none and @hinted is none
+  claim if @sheet == old @sheet {
+    identical(@history, old @history)
+  } else {
+    @previous_sheet() == old @sheet
+  }
+
   @unmark()
   if sheet != @sheet { @history.record(replace(edit @sheet, sheet)) }
   @select(selection)
