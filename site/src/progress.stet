@@ -3,8 +3,8 @@ import json { Json }
 import ./folio { Folio }
 import ./letters { Letter }
 import ./puzzle { Puzzle }
+import ./replay { replay }
 import ./sheet { Sheet }
-import ./span { Span }
 
 data Row is Json { ending: Text, letter: Letter? = none }
 
@@ -19,6 +19,16 @@ pub Progress is Json
 pub fn Progress.new() -> Progress { Progress {} }
 
 pub fn Progress.record(edit self, page: Folio, sheet: Sheet) {
+  // Work comes back as it was left, and saving one page touches no other.
+  claim if sheet.lines.all_distinct(line => line.ending) { @resume(page, sheet.puzzle) == sheet }
+  claim every id: Text {
+    id == page.id()
+      or (@work.get(id) == old @work.get(id)
+        and @winning_initials.get(id) == old @winning_initials.get(id))
+  }
+
+  claim if not sheet.is_won() { identical(@winning_initials, old @winning_initials) }
+
   if sheet == Sheet(sheet.puzzle) {
     _ = @work.swap_remove(page.id())
   } else {
@@ -32,27 +42,25 @@ pub fn Progress.record(edit self, page: Folio, sheet: Sheet) {
   }
 }
 
+spec fn describes(rows: [Row], sheet: Sheet) -> Bool {
+  sheet.lines.all_distinct(line => line.ending)
+    and rows.size == sheet.lines.size
+    and every at, row in rows {
+      row.ending == sheet.lines[at].ending and row.letter == sheet.margin.letters[at]
+    }
+}
+
 // The page as it was left, or a fresh one if what was saved doesn't fit it.
 pub fn Progress.resume(self, page: Folio, puzzle: Puzzle) -> Sheet {
   claim result.puzzle == puzzle
-
-  rows = @work.get(page.id()) else return Sheet(puzzle)
-  (replay(rows, puzzle) catch _ { none }) else Sheet(puzzle)
-}
-
-// Saved work is made again by ordinary moves, so it can't get round a rule.
-fn replay(rows: [Row], puzzle: Puzzle) -> Sheet? {
-  if rows.size != puzzle.lines.size { return none }
-
-  var sheet = Sheet(puzzle)
-  for at, row in rows {
-    from = try sheet.lines.find_where(line => line.ending == row.ending)
-    if from < at { return none }
-    if from > at { sheet.swap(from, at) }
-    if row.letter is some(letter) { sheet.paint(letter, Span.at(at)) }
+  claim every left: Sheet {
+    if left.puzzle == puzzle and @work.get(page.id()) is some(rows) and describes(rows, left) {
+      result == left
+    }
   }
 
-  sheet
+  rows = @work.get(page.id()) else return Sheet(puzzle)
+  replay(puzzle, rows.map(row => row.ending), rows.map(row => row.letter)) else Sheet(puzzle)
 }
 
 // This is empty if the page has never been won.

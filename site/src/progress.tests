@@ -1,3 +1,5 @@
+import ./span { Span }
+
 const page = Folio.bound(2)
 
 fn puzzle() -> Puzzle { Puzzle.read("RAIN UILL *LOW *RAVE ROOM", 2) }

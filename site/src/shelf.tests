@@ -1,6 +1,6 @@
 import test_tabs { css, open_tab }
 import time
-import ./app { endings, is_gilded, open_page, paint, swap }
+import ./app { endings, initials, is_gilded, open_page, paint, swap }
 
 with test_tabs
 
@@ -89,4 +89,28 @@ test "the book only says that it has ended once every page is won" {
   expect tab.is_visible("Here ends the book. You have illuminated every page.")
   tab.click("Take a loose leaf")
   expect tab.is_visible("A Loose Leaf")
+}
+
+test "if one page is open in two tabs, the tab that moved last is the one that's saved" {
+  (one, other) = (open_page("3"), open_page("3"))
+  paint(one, "Q", 1, 1)
+  paint(other, "D", 4, 4)
+  expect initials(open_page("3")) == "...D.."
+  paint(one, "Q", 2, 2)
+
+  // Marking a row isn't a move.
+  other.click("Margin of line 6")
+  other.reload()
+  expect initials(other) == "QQ...."
+}
+
+test "a won page is still locked after a reload, until Start over" {
+  tab = open_page("1")
+  tab.click("B")
+  tab.reload()
+  tab.press("g")
+  expect initials(tab) == "BBB"
+  tab.click("Start over")
+  tab.press("g")
+  expect initials(tab) == "GGG"
 }
