@@ -1,3 +1,5 @@
+import ./folio { Length }
+
 const recipe = Recipe { heights: [3, 4, 3, 2], inked_pairs: 2, lone_endings: 1 }
 
 fn is_everyday(letter: Letter, ending: Str) -> Bool {
@@ -27,4 +29,22 @@ test "a seed gives the same page each time, and another seed gives another" {
 test "a page whose lines are already grouped needs no reordering" {
   expect not needs_reordering(Puzzle.read("UILL UEST ASTLE RUST", 2))
   expect needs_reordering(Puzzle.read("UILL ASTLE UEST RUST", 2))
+}
+
+// A page is the best of a dozen drafts, so a slip that spoils a few shows up here much sooner.
+test "everyday words can finish every draft, and not just the ones that are kept" (
+  length: Length,
+  seed: u32,
+) {
+  set_time_limit(120s)
+  var rng = random.new(seed)
+  for _ in 0..20 {
+    puzzle = draft(length.recipe, edit rng) else continue
+    expect not puzzle.repeats_an_ending()
+    expect solver.answers(puzzle).any(answer => {
+      answer.groups.all(
+        it => it.members.all(row => is_everyday(it.letter, puzzle.lines[row].ending))
+      )
+    })
+  }
 }

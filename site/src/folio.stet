@@ -2,6 +2,9 @@
 import time
 import ./book { Entry }
 import ./composer { Recipe }
+import ./puzzle { Puzzle }
+import ./sheet { Sheet }
+import ./solver
 
 pub table Length | label: Str | recipe: Recipe {
   short          | "Short"    | Recipe { heights: [3, 3, 2], inked_pairs: 1, lone_endings: 1 }
@@ -36,6 +39,23 @@ pub fn Folio.read(id: Str) -> Folio? {
 
 // This composes the page if it isn't in the book, which takes a moment.
 pub fn Folio.entry(self) -> Entry {
+  claim any sheet: Sheet { sheet.puzzle == result.puzzle and sheet.is_won() }
+
+  // Saved work and hints know a line by its ending.
+  claim result.puzzle.lines.all_distinct(line => line.ending)
+
+  entry = @unchecked_entry()
+  if not is_fit_to_play(entry.puzzle) { panic("this page can't be won, or has an ending twice") }
+  entry
+}
+
+fn is_fit_to_play(puzzle: Puzzle) -> Bool {
+  answer = solver.answers(puzzle).first() else return false
+  finished = answer.played(puzzle) else return false
+  finished.is_won() and not puzzle.repeats_an_ending()
+}
+
+fn Folio.unchecked_entry(self) -> Entry {
   match self {
     :bound(number) => book.entries[number - 1]
     :daily(date) => Entry {

@@ -1,5 +1,4 @@
 import ./lexicon
-import ./solver
 
 fn is_everyday(answer: solver.Answer, entry: Entry) -> Bool {
   answer.groups.all(group => {
@@ -21,16 +20,40 @@ pub fn sample_folios() -> List<Folio> {
   folios
 }
 
+fn check_page(folio: Folio) {
+  entry = folio.entry()
+  answers = solver.answers(entry.puzzle)
+  expect answers.any(answer => is_everyday(answer, entry))
+  expect composer.needs_all_its_gold(entry.puzzle)
+
+  // A hint may lead to any of them.
+  expect answers.all(answer => answer.played(entry.puzzle) is some(sheet) and sheet.is_won())
+
+  ink = entry.puzzle.lines.map(line => if line.is_inked { "x" } else { " " }).join("")
+  expect ink.words().list().all(run => run == "xx")
+}
+
 test "each page can be won with everyday words, and needs all its gold" {
   set_time_limit(120s)
-  for folio in sample_folios() {
-    entry = folio.entry()
-    expect solver.answers(entry.puzzle).any(answer => is_everyday(answer, entry))
-    expect composer.needs_all_its_gold(entry.puzzle)
+  for folio in sample_folios() { check_page(folio) }
+}
 
-    ink = entry.puzzle.lines.map(line => if line.is_inked { "x" } else { " " }).join("")
-    expect ink.words().list().all(run => run == "xx")
-  }
+test "so can the page of any date, and any loose leaf" (
+  date: time.Date,
+  length: Length,
+  seed: u32,
+) {
+  set_time_limit(120s)
+  check_page(:daily(date))
+  check_page(:loose(length, seed))
+}
+
+test "a page is unfit if gold, ink or a missing word stops it being won, or an ending repeats" {
+  expect is_fit_to_play(Puzzle.read("UILL RAVE ASTLE UEST", 2))
+  expect not is_fit_to_play(Puzzle.read("UILL RAVE ASTLE UEST", 1))
+  expect not is_fit_to_play(Puzzle.read("UILL *RAVE *ASTLE UEST", 2))
+  expect not is_fit_to_play(Puzzle.read("UILL ZZZ", 2))
+  expect not is_fit_to_play(Puzzle.read("UILL UILL", 2))
 }
 
 test "the page that says it has one way through has just one" {

@@ -13,5 +13,15 @@ pub fn Puzzle.read(text: Str, allowance: Size) -> Puzzle {
   Puzzle { lines, allowance }
 }
 
+pub fn Puzzle.repeats_an_ending(self) -> Bool {
+  claim result == not @lines.all_distinct(line => line.ending)
+
+  for row, line in @lines {
+    if @lines[..row].any(above => above.ending == line.ending) { return true }
+  }
+
+  false
+}
+
 expect Puzzle.read("RAIN *LOW", 1).lines
   == [Line { ending: "RAIN" }, Line { ending: "LOW", is_inked: true }]

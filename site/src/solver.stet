@@ -3,6 +3,8 @@
 import ./letters { Letter }
 import ./lexicon
 import ./puzzle { Line, Puzzle }
+import ./replay { replay }
+import ./sheet { Sheet }
 import ./span { Span }
 
 // `members` are the rows that its lines had when the page was received.
@@ -24,6 +26,21 @@ pub fn Answer.placed(self) -> List<(Group, Span)> {
   }
 
   placed
+}
+
+// Plays an answer out on a fresh page, so that the rules judge it, and not just the search.
+pub fn Answer.played(self, puzzle: Puzzle) -> Sheet? {
+  claim if result is some(sheet) { sheet.puzzle == puzzle }
+
+  // The inked lines keep their rows, and the loose ones fill the rest in the groups' order.
+  members = @groups.flat_map(group => group.members.map(row => puzzle.lines[row]))
+  var loose = members.filter(line => not line.is_inked).reversed(), endings = List<Text>()
+  for line in puzzle.lines {
+    endings.push(if line.is_inked { line.ending } else { (try loose.pop()).ending })
+  }
+
+  letters = @groups.flat_map(group => group.members.map(_ => some(group.letter)))
+  replay(puzzle, endings, letters)
 }
 
 data Choice { row: Size, letters: List<Letter> }
