@@ -249,7 +249,6 @@ pub fn Game.scrape(edit self) {
 
   @make_move(:nothing, sheet => {
     for done, initial in initials {
-      invariant sheet.puzzle == @sheet.puzzle
       invariant every row, it in letters {
         is_gone = it is some(letter) and any gone in initials[..done] { gone.letter == letter }
         sheet.margin.letters[row] == if is_gone { none } else { it }

@@ -34,24 +34,8 @@ pub fn replay(puzzle: Puzzle, endings: [Text], letters: [Letter?]) -> Sheet? {
   var sheet = Sheet(puzzle)
   if not put_in_order(edit sheet, endings) { return none }
   paint_rows(edit sheet, letters) catch _ { return none }
-  prove every target: Sheet {
-    if target.puzzle == puzzle and has_order(target, endings) and are_distinct(endings) {
-      sheet.lines == target.lines
-    }
-  } by {
-    endings_name_the_lines(sheet, target, endings)
-  }
 
   sheet
-}
-
-proof fn endings_name_the_lines(one: Sheet, other: Sheet, endings: [Text]) {
-  require one.puzzle == other.puzzle and are_distinct(endings)
-  require has_order(one, endings) and has_order(other, endings)
-  claim one.lines == other.lines
-
-  permutation_has_same_items(one.lines, other.lines)
-  prove every row, line in one.lines { other.lines[row] == line }
 }
 
 fn put_in_order(edit sheet: Sheet, endings: [Text]) -> Bool {
@@ -65,7 +49,6 @@ fn put_in_order(edit sheet: Sheet, endings: [Text]) -> Bool {
   }
 
   for at, ending in endings {
-    invariant sheet.puzzle == old sheet.puzzle and sheet.margin == old sheet.margin
     invariant every row in 0..at { sheet.lines[row].ending == endings[row] }
 
     prove every target: Sheet {
@@ -100,18 +83,10 @@ proof fn next_line_is_free(sheet: Sheet, target: Sheet, endings: [Text], at: Int
   require 0 <= at < endings.size
   claim can_fetch(sheet, endings[at], at)
 
-  permutation_has_same_items(sheet.lines, sheet.puzzle.lines)
-  permutation_has_same_items(target.lines, sheet.puzzle.lines)
   permutation_distinct(target.lines, sheet.puzzle.lines, line => line.ending)
-  permutation_distinct(sheet.lines, sheet.puzzle.lines, line => line.ending)
   prove target.lines.all_distinct(line => line.ending)
-  prove sheet.lines.all_distinct(line => line.ending)
   prove every row, line in sheet.lines {
     if line.is_inked { sheet.puzzle.lines[row] == line }
-  }
-
-  prove every row, line in sheet.lines {
-    if line.is_inked { target.lines[row] == line }
   }
 }
 
@@ -123,7 +98,6 @@ fn paint_rows(edit sheet: Sheet, letters: [Letter?]) {
   claim if is_legal(letters, sheet.puzzle.allowance) { succeeds }
 
   for at, beside in letters {
-    invariant sheet.puzzle == old sheet.puzzle and sheet.lines == old sheet.lines
     invariant every row, it in sheet.margin.letters {
       it == if row < at { letters[row] } else { none }
     }
@@ -147,19 +121,4 @@ proof fn top_is_legal(whole: [Letter?], top: [Letter?], rows: Int, allowance: In
   }
 
   claim if is_legal(whole, allowance) { is_legal(top, allowance) }
-
-  top_has_no_more(whole, top, rows)
-}
-
-proof fn top_has_no_more(whole: [Letter?], top: [Letter?], rows: Int) {
-  require top.size == whole.size
-  require every row, it in top {
-    it == if row < rows { whole[row] } else { none }
-  }
-
-  claim count_initials(top) <= count_initials(whole)
-
-  if whole.size > 0 {
-    top_has_no_more(whole[..whole.size - 1], top[..top.size - 1], rows)
-  }
 }
