@@ -29,9 +29,10 @@ pub spec fn is_legal(letters: [Letter?], allowance: Int) -> Bool {
 }
 
 // Whether the reason that's given for refusing these initials is a real one.
-spec fn is_true_of(refusal: Refusal, letters: [Letter?], allowance: Int) -> Bool {
+spec fn is_true_of(refusal: Refusal, chosen: Letter, letters: [Letter?], allowance: Int) -> Bool {
   match refusal {
-    :used_twice(letter) | :cut_in_two(letter) => not is_unbroken(letters, letter)
+    :used_twice(letter) => letter == chosen and not is_unbroken(letters, letter)
+    :cut_in_two(letter) => letter != chosen and not is_unbroken(letters, letter)
     :out_of_gold => count_initials(letters) > allowance
     :inked(_) => false
   }
@@ -69,7 +70,7 @@ pub fn Sheet.paint(edit self, letter: Letter, span: Span) {
   spec wanted = with_letter(old @margin.letters, letter, span)
   claim succeeds == is_legal(wanted, @puzzle.allowance)
   claim if fails { identical(self, old self) } else { @margin.letters == wanted }
-  claim if fails refusal { is_true_of(refusal, wanted, @puzzle.allowance) }
+  claim if fails refusal { is_true_of(refusal, letter, wanted, @puzzle.allowance) }
 
   claim if succeeds {
     every row in span.top..=span.bottom { @margin.letters[row] == letter }
@@ -87,7 +88,7 @@ pub fn Sheet.resize(edit self, letter: Letter, span: Span) {
   spec wanted = with_letter(without_letter(old @margin.letters, letter), letter, span)
   claim succeeds == is_legal(wanted, @puzzle.allowance)
   claim if fails { identical(self, old self) } else { @margin.letters == wanted }
-  claim if fails refusal { is_true_of(refusal, wanted, @puzzle.allowance) }
+  claim if fails refusal { is_true_of(refusal, letter, wanted, @puzzle.allowance) }
   claim if succeeds {
     every row, it in @margin.letters { (it == letter) == span.has(row) }
   }
@@ -111,7 +112,7 @@ fn paid_for(margin: Margin, letter: Letter, span: Span, allowance: Int) -> Margi
   spec wanted = with_letter(margin.letters, letter, span)
   claim succeeds == is_legal(wanted, allowance)
   claim if succeeds { result.letters == wanted }
-  claim if fails refusal { is_true_of(refusal, wanted, allowance) }
+  claim if fails refusal { is_true_of(refusal, letter, wanted, allowance) }
 
   painted = margin.painted(letter, span) catch repeated {
     if repeated.letter == letter { fail Refusal.used_twice(letter) }
