@@ -3,7 +3,7 @@ import extra/undo
 import ./hints { Hint }
 import ./letters { Letter }
 import ./margin { Initial, with_letter, without_letter }
-import ./sheet { Refusal, Sheet, is_legal }
+import ./sheet { Refusal, Sheet, is_legal, is_true_of }
 import ./span { Span }
 
 pub type Selection = nothing | line(Size) | margin(Span)
@@ -49,11 +49,11 @@ pub type Game {
 
 // What asking for these initials has to lead to. The player gets them if they're legal, and is told
 // why not if they aren't.
-spec fn is_outcome(before: Sheet, wanted: [Letter?], after: Game) -> Bool {
+spec fn is_outcome(before: Sheet, letter: Letter, wanted: [Letter?], after: Game) -> Bool {
   if is_legal(wanted, before.puzzle.allowance) {
     after.sheet.margin.letters == wanted and after.notice is none
   } else {
-    after.notice is some(:refused(_))
+    after.notice is some(:refused(why)) and is_true_of(why, letter, wanted, before.puzzle.allowance)
   }
 }
 
@@ -149,7 +149,7 @@ pub fn Game.sweep(edit self, from: Size, to: Size) {
   claim if before.margin.letters[from] is some(pulled) and not before.is_won() {
     wanted =
       with_letter(without_letter(before.margin.letters, pulled), pulled, (old self).swept(from, to))
-    is_outcome(before, wanted, self)
+    is_outcome(before, pulled, wanted, self)
   } else {
     @sheet == before
   }
@@ -171,11 +171,12 @@ pub fn Game.choose(edit self, letter: Letter) {
   claim if old @selection is :margin(marked) {
     letters = old @sheet.margin.letters
     kept = if old @hinted?.letter == letter { without_letter(letters, letter) } else { letters }
-    is_outcome(old @sheet, with_letter(kept, letter, marked), self)
+    is_outcome(old @sheet, letter, with_letter(kept, letter, marked), self)
   }
 
   claim if old @selection is :line(row) {
-    is_outcome(old @sheet, with_letter(old @sheet.margin.letters, letter, Span.at(row)), self)
+    wanted = with_letter(old @sheet.margin.letters, letter, Span { top: row, bottom: row })
+    is_outcome(old @sheet, letter, wanted, self)
   }
 
   claim @sheet.lines == old @sheet.lines

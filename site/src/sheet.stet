@@ -29,7 +29,12 @@ pub spec fn is_legal(letters: [Letter?], allowance: Int) -> Bool {
 }
 
 // Whether the reason that's given for refusing these initials is a real one.
-spec fn is_true_of(refusal: Refusal, chosen: Letter, letters: [Letter?], allowance: Int) -> Bool {
+pub spec fn is_true_of(
+  refusal: Refusal,
+  chosen: Letter,
+  letters: [Letter?],
+  allowance: Int,
+) -> Bool {
   match refusal {
     :used_twice(letter) => letter == chosen and not is_unbroken(letters, letter)
     :cut_in_two(letter) => letter != chosen and not is_unbroken(letters, letter)
@@ -105,6 +110,10 @@ pub fn Sheet.resize(edit self, letter: Letter, span: Span) {
   claim identical(self, Sheet { ..old self, margin: @margin })
 
   @margin = paid_for(@margin.without(letter), letter, span, @puzzle.allowance)
+
+  // The letter's two ends settle its span.
+  prove @margin.letters[span.top] == letter and @margin.letters[span.bottom] == letter
+  prove @margin.span_of(letter) is some(whole) and span.has(whole.top) and span.has(whole.bottom)
 }
 
 fn paid_for(margin: Margin, letter: Letter, span: Span, allowance: Int) -> Margin {
