@@ -91,17 +91,22 @@ test "the book only says that it has ended once every page is won" {
   expect tab.is_visible("A Loose Leaf")
 }
 
-test "if one page is open in two tabs, the tab that moved last is the one that's saved" {
-  (one, other) = (open_page("3"), open_page("3"))
-  paint(one, "Q", 1, 1)
-  paint(other, "D", 4, 4)
-  expect initials(open_page("3")) == "...D.."
-  paint(one, "Q", 2, 2)
-
-  // Marking a row isn't a move.
-  other.click("Margin of line 6")
+test "a move in a tab that was left open keeps the work that was done in another" {
+  (left_open, other) = (open_page("3"), open_page("3"))
+  swap(other, "REAM", "UILT")
+  paint(other, "Q", 1, 3)
+  paint(left_open, "D", 4, 4)
   other.reload()
-  expect initials(other) == "QQ...."
+  expect endings(other) == "UILL UILT UEST RAGON REAM AWN" and initials(other) == "QQQD.."
+}
+
+test "opening a page writes nothing, even if its saved work can't be resumed" {
+  tab = test_tabs.open_blank_tab()
+  misfit = `{"work":{"3":[{"ending":"RAIN"}]}}`
+  tab.store(:local, "one-golden-initial", misfit)
+  tab.visit("/?page=3")
+  expect endings(tab) == "UILL REAM UEST RAGON UILT AWN"
+  expect tab.stored(:local, "one-golden-initial") == misfit
 }
 
 test "a won page is still locked after a reload, until Start over" {
