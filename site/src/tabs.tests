@@ -1,0 +1,78 @@
+// One page that's open in several tabs is one piece of work.
+import random { Rng }
+import test_tabs { BrowserTab, css }
+import ./app { endings, initials, open_page }
+import ./folio { Folio }
+import ./letters { Letter }
+import ./sheet { Sheet }
+import ./span { Span }
+
+with test_tabs
+
+type Step = swap(Size, Size) | paint(Letter, Size) | undo | start_over | reload
+
+fn random_step(rows: Size, edit rng: Rng) -> Step {
+  match rng.below(10) {
+    0..=2 => :swap(rng.below(rows), rng.below(rows))
+    3..=5 => :paint(Letter.all[rng.below(3)], rng.below(rows))
+    6 | 7 => :undo
+    8 => :start_over
+    else => :reload
+  }
+}
+
+// This uses a key, since a click on a line needs Chromium, which is much slower.
+fn tap_row(tab: BrowserTab, row: Size) { tab.press_in(css("#line-{row}"), "enter") }
+
+fn shows(tab: BrowserTab, sheet: Sheet) -> Bool {
+  margin = sheet.margin.letters.map(it => it?.capital() else ".")
+  endings(tab) == sheet.lines.map(line => line.ending).join(" ")
+    and initials(tab) == margin.join("")
+}
+
+test "every tab shows the moves of all of them, and can only undo its own latest ones" {
+  set_time_limit(120s)
+  var rng = random.new(each(0..4)), number = 0
+  tabs = List.filled_by(3, _ => open_page("3"))
+  var sheet = Sheet(Folio.bound(3).entry().puzzle), last_mover = 0, undoable = List<Sheet>()
+  for _ in 0..40 {
+    if rng.chance(0.4) { number = rng.below(tabs.size) }
+    step = random_step(sheet.lines.size, edit rng)
+    tab = tabs[number]
+    before = copy sheet
+    tab.press("escape")
+    match step {
+      :swap(one, other) => {
+        for row in [one, other] { tap_row(tab, row) }
+        sheet.swap(one, other)
+      }
+      :paint(letter, row) => {
+        tap_row(tab, row)
+        tab.click(letter.capital())
+        _ = sheet.paint(letter, Span.at(row)) catch _ {}
+      }
+      :undo => {
+        tab.press("ctrl+z")
+        if number == last_mover and undoable.pop() is some(earlier) { sheet = earlier }
+      }
+      :start_over => {
+        if tab.is_enabled("Start over") { tab.click("Start over") }
+        sheet = Sheet(sheet.puzzle)
+      }
+      :reload => {
+        tab.reload()
+        if number == last_mover { undoable.clear() }
+      }
+    }
+
+    if step is not :undo and sheet != before {
+      if number != last_mover { undoable.clear() }
+      last_mover = number
+      undoable.push(before)
+    }
+
+    for open in tabs { expect shows(open, sheet) }
+  }
+
+  expect shows(open_page("3"), sheet)
+}
