@@ -34,13 +34,20 @@ view Page() {
 
 view Scriptorium(open: Folio) {
   var entry = open.entry()
-  var game = Game(shelf.so_far.resume(open, @entry.puzzle))
+  live shelved = shelf.so_far.resume(open, @entry.puzzle)
+  // What was on the shelf when this tab last looked.
+  var seen = @shelved
+  var game = Game(@shelved)
   var listener = shortcuts.Listener()
 
-  task save {
-    restart on @game.sheet
+  task keep_in_step {
+    restart on @game.sheet, @shelved
 
-    shelf.keep(open, @game.sheet)
+    if @game.sheet != @seen { shelf.keep(open, @seen, @game.sheet) }
+    @seen = @shelved
+
+    // Another tab has moved. A new game has no steps of Undo, which would erase that tab's work.
+    if @game.sheet != @shelved { @game = Game(@shelved) }
   }
 
   fn press(key: KeyEvent) {

@@ -18,9 +18,17 @@ pub Progress is Json
 
 pub fn Progress.new() -> Progress { Progress {} }
 
-pub fn Progress.record(edit self, page: Folio, sheet: Sheet) {
+// Saves a sheet in place of `seen`, unless another tab has changed the page since then.
+pub fn Progress.record(edit self, page: Folio, seen: Sheet, sheet: Sheet) {
+  // Work is never replaced by a tab that hasn't seen it.
+  spec is_current = (old self).resume(page, seen.puzzle) == seen
+  claim if not is_current { identical(self, old self) }
+
   // Work comes back as it was left, and saving one page touches no other.
-  claim if sheet.lines.all_distinct(line => line.ending) { @resume(page, sheet.puzzle) == sheet }
+  claim if is_current and sheet.lines.all_distinct(line => line.ending) {
+    @resume(page, sheet.puzzle) == sheet
+  }
+
   claim every id: Text {
     id == page.id()
       or (@work.get(id) == old @work.get(id)
@@ -28,6 +36,8 @@ pub fn Progress.record(edit self, page: Folio, sheet: Sheet) {
   }
 
   claim if not sheet.is_won() { identical(@winning_initials, old @winning_initials) }
+
+  if @resume(page, seen.puzzle) != seen { return }
 
   if sheet == Sheet(sheet.puzzle) {
     _ = @work.swap_remove(page.id())

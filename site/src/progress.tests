@@ -19,7 +19,7 @@ test "any work comes back from JSON as it was left" (
     _ = sheet.swap(one, other) catch _ {}
   }
 
-  progress.record(page, sheet)
+  progress.record(page, Sheet(puzzle()), sheet)
   saved = json.decode<Progress>(json.encode(progress))
   expect saved.resume(page, puzzle()) == sheet
   expect saved.resume(:bound(3), puzzle()) == Sheet(puzzle())
@@ -44,11 +44,12 @@ test "a page that has been won stays won when it's begun again" {
   var sheet = Sheet(puzzle()), progress = Progress()
   sheet.swap(0, 1)
   sheet.paint(:q, Span.at(0))
-  progress.record(page, sheet)
+  progress.record(page, Sheet(puzzle()), sheet)
   expect progress.is_begun(page) and progress.unfinished_pages().size == 15
+  begun = copy sheet
   sheet.paint(:b, Span.between(1, 4))
-  progress.record(page, sheet)
-  progress.record(page, Sheet(puzzle()))
+  progress.record(page, begun, sheet)
+  progress.record(page, sheet, Sheet(puzzle()))
   expect progress.initials_of(page) == [:q, :b] and not progress.is_begun(page)
   expect progress.unfinished_pages()[..2] == [:bound(1), :bound(3)]
 }

@@ -14,7 +14,9 @@ var bookmark = @so_far.unfinished_pages().first() else Folio.bound(1)
 
 pub live open_folio = Folio.read(router.query("page") else "") else @bookmark
 
-pub fn keep(page: Folio, sheet: Sheet) { @saved.change(it => it.record(page, sheet)) }
+pub fn keep(page: Folio, seen: Sheet, sheet: Sheet) {
+  @saved.change(it => it.record(page, seen, sheet))
+}
 
 pub fn turn_to(page: Folio) { router.push("?page={page.id()}") }
 

@@ -100,6 +100,41 @@ test "a move in a tab that was left open keeps the work that was done in another
   expect endings(other) == "UILL UILT UEST RAGON REAM AWN" and initials(other) == "QQQD.."
 }
 
+test "a tab that slept through another's moves catches up, and doesn't save over them" {
+  elsewhere = open_tab("/?page=3", browser: "elsewhere")
+  paint(elsewhere, "Q", 1, 3)
+  work = elsewhere.stored(:local, "one-golden-initial")
+  tab = open_page("3")
+  tab.store(:local, "one-golden-initial", work, is_heard: false)
+  paint(tab, "D", 4, 4)
+  expect initials(tab) == "QQQ..." and tab.is_disabled("Undo")
+  expect tab.stored(:local, "one-golden-initial") == work
+}
+
+test "a move on one page leaves Undo alone in a tab that's on another" {
+  (one, other) = (open_page("3"), open_page("4"))
+  paint(one, "Q", 1, 1)
+  paint(other, "T", 2, 3)
+  one.click("Undo")
+  expect initials(one) == "......" and initials(other) == ".TT...."
+}
+
+test "play goes on while storage is full, and is saved by the first move once there's room" {
+  tab = open_page("3")
+  paint(tab, "Q", 1, 1)
+  tab.set_storage_full(true)
+  paint(tab, "Q", 2, 2)
+  paint(tab, "Q", 3, 3)
+  paint(tab, "D", 4, 4)
+  tab.click("Undo")
+  expect initials(tab) == "QQQ..."
+  expect tab.is_visible("Your changes couldn't be saved on this device.")
+  tab.set_storage_full(false)
+  paint(tab, "D", 5, 5)
+  tab.reload()
+  expect initials(tab) == "QQQ.D."
+}
+
 test "opening a page writes nothing, even if its saved work can't be resumed" {
   tab = test_tabs.open_blank_tab()
   misfit = `{"work":{"3":[{"ending":"RAIN"}]}}`
