@@ -5,6 +5,14 @@ with test_tabs
 
 fn line(number: Int) -> Text { css(".rows li:nth-child({number}) .line") }
 
+fn open_on_phone(id: Str) -> BrowserTab {
+  tab = test_tabs.open_blank_tab(browser: "phone")
+  tab.add_touch_screen()
+  tab.resize(390, 844)
+  tab.visit("/?page={id}")
+  tab
+}
+
 fn hold_over(tab: BrowserTab, from: Str, to: Str) {
   tab.point_at(from, 20.0, 20.0)
   tab.pointer_down()
@@ -60,10 +68,7 @@ test "an initial is drawn beside just the lines that it serves" {
 }
 
 test "a finger can tap and sweep the margin, and drag a line by its grip" {
-  tab = test_tabs.open_blank_tab()
-  tab.add_touch_screen()
-  tab.resize(390, 844)
-  tab.visit("/?page=4")
+  tab = open_on_phone("4")
   tab.tap("Margin of line 2")
   tab.tap("Margin of line 3")
   expect status(tab) == "Choose a letter for lines 2 to 3."
@@ -99,4 +104,17 @@ test "a drag that's still held when a typed letter wins the page does nothing" {
   tab.pointer_up()
   expect endings(tab) == "RAIN LOW RAVE" and initials(tab) == "BBB"
   expect status(tab) == "Every line makes a word. The page is finished!"
+}
+
+test "a finger's tap counts once, even if it lingers or wobbles" {
+  tab = open_on_phone("4")
+  tab.finger_down(line(1), 20.0, 15.0)
+  wait(300ms)
+  tab.finger_up()
+  expect status(tab) == "Choose the line that OTION should change places with."
+
+  tab.finger_down("Margin of line 4", 20.0, 15.0)
+  tab.finger_move("Margin of line 4", 25.0, 15.0)
+  tab.finger_up()
+  expect status(tab) == "Choose a letter for line 4, or mark another row to make it taller."
 }
