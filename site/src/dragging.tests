@@ -1,3 +1,4 @@
+import random
 import test_tabs { BrowserTab, css, wait }
 import ./app { endings, initials, is_gilded, open_page, paint, status }
 
@@ -117,4 +118,50 @@ test "a finger's tap counts once, even if it lingers or wobbles" {
   tab.finger_move("Margin of line 4", 25.0, 15.0)
   tab.finger_up()
   expect status(tab) == "Choose a letter for line 4, or mark another row to make it taller."
+}
+
+type Pointer = mouse | finger
+
+fn press(tab: BrowserTab, pointer: Pointer, target: Str, rest: Duration, slide: F64) {
+  match pointer {
+    :mouse => {
+      tab.point_at(target, 2.0, 12.0)
+      tab.pointer_down()
+      wait(rest)
+      tab.point_at(target, 2.0 + slide, 12.0)
+      tab.pointer_up()
+    }
+    :finger => {
+      tab.finger_down(target, 2.0, 12.0)
+      wait(rest)
+      if slide > 0.0 { tab.finger_move(target, 2.0 + slide, 12.0) }
+      tab.finger_up()
+    }
+  }
+}
+
+test "a press that stays in its row does just what Enter does, however it's made" {
+  set_time_limit(120s)
+  var rng = random.new(each(0..3))
+  (pressed, typed) = (open_on_phone("4"), open_page("4"))
+  for _ in 0..25 {
+    row = rng.below(7)
+    (button, part) = [("margin", ""), ("line", ""), ("line", " .grip")][rng.below(3)]
+    if rng.chance(0.2) {
+      pressed.press_in(css("#{button}-{row}"), "enter")
+    } else {
+      rest = [0ms, 300ms, 900ms][rng.below(3)]
+      slide = [0.0, 5.0, 12.0][rng.below(3)]
+      press(
+        pressed,
+        if rng.chance(0.7) { :finger } else { :mouse },
+        css("#{button}-{row}{part}"),
+        rest,
+        slide,
+      )
+    }
+
+    typed.press_in(css("#{button}-{row}"), "enter")
+    expect status(pressed) == status(typed) and endings(pressed) == endings(typed)
+  }
 }
