@@ -35,8 +35,7 @@ view Page() {
 view Scriptorium(open: Folio) {
   var entry = open.entry()
   live shelved = shelf.so_far.resume(open, @entry.puzzle)
-  // What was on the shelf when this tab last looked.
-  var seen = @shelved
+  var seen = @shelved  // What was on the shelf when this tab last looked.
   var game = Game(@shelved)
   var listener = shortcuts.Listener()
 
