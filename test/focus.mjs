@@ -9,14 +9,17 @@ import { inflateSync } from "node:zlib";
 const leastPixels = 170;
 const leastContrast = 3;
 
+// Contents and How to play, two buttons in each of seven rows, the alphabet, and five tools.
+const stops = 2 + 14 + 26 + 5;
+
 // The page has an outlined initial, a bare row, and a tall gilded initial that's selected.
 const steps = `
   tab = open_tab("/?page=4"); tab.set_reduced_motion(true)
   swap(tab, "OTION", "OAST"); paint(tab, "D", 1, 2); paint(tab, "N", 4, 7)
   tab.click(css(".advice")); tab.screenshot("focus-none")
-  tab.focus("Margin of line 4"); tab.press("down"); tab.screenshot("focus-0")
+  tab.focus("How to play"); tab.press("shift+tab")
+  for stop in 0..${stops} { tab.screenshot("focus-{stop}"); tab.press("tab") }
 `;
-const stops = 1;
 
 // The relative luminance of each pixel of a screenshot, which is a PNG with 8 bits to a channel.
 function luminances(name) {
