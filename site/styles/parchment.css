@@ -60,6 +60,9 @@
 
 .rows button:focus-visible { outline: 2px solid var(--lapis); outline-offset: -2px }
 
+/* The ring goes over an initial, and has a pale lining so that it shows on any paint. */
+.rows .margin:focus-visible { z-index: 3; box-shadow: inset 0 0 0 5px var(--vellum) }
+
 .margin:enabled, .line:enabled:not(.inked) .grip { touch-action: none }
 .margin:enabled:not(.bare) { cursor: ns-resize }
 
