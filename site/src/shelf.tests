@@ -154,3 +154,18 @@ test "a won page is still locked after a reload, until Start over" {
   tab.press("g")
   expect initials(tab) == "GGG"
 }
+
+test "a loose leaf that was left half done can be found again from the contents" {
+  tab = open_tab("/")
+  tab.click("Contents")
+  tab.click("Short")
+  paint(tab, "B", 1, 1)
+  (lines, caption) = (endings(tab), tab.texts(css(".caption")).join(""))
+  tab.close()
+
+  later = open_tab("/")
+  later.click("Contents")
+  later.click(css("a:has(small)"))
+  expect endings(later) == lines and initials(later) == "B......."
+  expect later.texts(css(".caption")) == [caption]
+}
