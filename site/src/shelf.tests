@@ -1,3 +1,4 @@
+import random
 import test_tabs { css, open_tab }
 import time
 import ./app { endings, initials, is_gilded, open_page, paint, swap }
@@ -168,4 +169,30 @@ test "a loose leaf that was left half done can be found again from the contents"
   later.click(css("a:has(small)"))
   expect endings(later) == lines and initials(later) == "B......."
   expect later.texts(css(".caption")) == [caption]
+}
+
+test "the contents lead to every page that has unfinished work, whatever kind it is" {
+  set_time_limit(120s)
+  var rng = random.new(1), pages = List<Folio>()
+  for length in Length.all {
+    pages.push(:bound(2 + 4 * Int(length) + rng.below(4)))
+    pages.push(:daily(time.date(Clock.now() - 24h * (1 + rng.below(1000)))))
+    pages.push(:loose(length, u32(rng.below(1_000_000))))
+  }
+
+  pages.push(:daily(time.date(Clock.now())))
+  tab = open_tab("/")
+  for page in pages {
+    tab.visit("/?page={page.id()}")
+    tab.press_in("Margin of line 1", "enter")
+    tab.press("x")
+  }
+
+  tab.visit("/")
+  tab.click("Contents")
+  for page in pages {
+    expect tab.texts(css("a[href='?page={page.id()}'] small")) == ["begun"]
+  }
+
+  expect tab.count(css("a small")) == pages.size
 }
