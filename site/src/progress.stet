@@ -2,6 +2,7 @@
 import json { Json }
 import ./folio { Folio }
 import ./letters { Letter }
+import ./lexicon
 import ./puzzle { Puzzle }
 import ./replay { replay }
 import ./sheet { Sheet }
@@ -33,6 +34,10 @@ pub fn Progress.record(edit self, page: Folio, seen: Sheet, sheet: Sheet) {
     id == page.id()
       or (@work.get(id) == old @work.get(id)
         and @winning_initials.get(id) == old @winning_initials.get(id))
+  }
+
+  claim if is_current {
+    @is_under_way(page) == (sheet != Sheet(sheet.puzzle) and not sheet.is_won())
   }
 
   claim if not sheet.is_won() { identical(@winning_initials, old @winning_initials) }
@@ -79,6 +84,17 @@ pub fn Progress.initials_of(self, page: Folio) -> List<Letter> {
 }
 
 pub fn Progress.is_begun(self, page: Folio) -> Bool { @work.has(page.id()) }
+
+// This goes by the saved rows alone, since it takes a moment to compose a page.
+fn Progress.is_under_way(self, page: Folio) -> Bool {
+  @work.get(page.id()) is some(rows)
+    and not rows.all(row => row.letter is some(letter) and lexicon.is_word(letter, row.ending))
+}
+
+// The pages that were left half done, in the order of their ids.
+pub fn Progress.pages_under_way(self) -> List<Folio> {
+  @work.keys().sorted().filter_map(id => Folio.read(id)).filter(page => @is_under_way(page))
+}
 
 pub fn Progress.unfinished_pages(self) -> List<Folio> {
   folio.bound_pages().filter(page => @initials_of(page).is_empty())

@@ -53,3 +53,18 @@ test "a page that has been won stays won when it's begun again" {
   expect progress.initials_of(page) == [:q, :b] and not progress.is_begun(page)
   expect progress.unfinished_pages()[..2] == [:bound(1), :bound(3)]
 }
+
+test "a page is under way from its first move until it's won, and again if that's undone" {
+  leaf = Folio.loose(:short, 7)
+  var sheet = Sheet(puzzle()), progress = Progress()
+  sheet.swap(0, 1)
+  sheet.paint(:q, Span.at(0))
+  progress.record(leaf, Sheet(puzzle()), sheet)
+  expect progress.pages_under_way() == [leaf]
+  begun = copy sheet
+  sheet.paint(:b, Span.between(1, 4))
+  progress.record(leaf, begun, sheet)
+  expect progress.pages_under_way().is_empty()
+  progress.record(leaf, sheet, begun)
+  expect progress.pages_under_way() == [leaf]
+}

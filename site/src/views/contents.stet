@@ -9,6 +9,11 @@ import ./initials { Tile }
 pub view Contents(on.close) {
   var today = locale.local_date(Clock.now())
   live finished = folio.book_size - shelf.so_far.unfinished_pages().size
+  live set_aside = shelf.so_far.pages_under_way().filter(page => match page {
+    :bound(_) => false
+    :daily(date) => date != @today
+    :loose(_, _) => true
+  })
 
   <dialog.Dialog class="scroll contents light" aria-label="Contents" on.close={on.close()}>
     <Heading title="Contents" on.close={on.close()}/>
@@ -44,6 +49,14 @@ pub view Contents(on.close) {
         }
       </div>
     </div>
+    if not @set_aside.is_empty() {
+      <h3>"Set aside"</h3>
+      <div class="pages">
+        for index, page in @set_aside key index {
+          <PageLink page={page} title={page.caption()} on.follow={on.close()}/>
+        }
+      </div>
+    }
   </dialog.Dialog>
 }
 
