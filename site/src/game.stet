@@ -19,6 +19,7 @@ pub type Game {
   hinted: Initial? = none,
   history: undo.History<Sheet> = undo.History<Sheet>.new(),
 }
+  claim if @selection is :line(row) { row < @sheet.lines.size }
   // The rows that a hint names for a letter are the ones that are marked for it.
   claim if @notice is some(:hint(:place(initial))) { @hinted == initial }
   claim if @hinted is some(initial) { @selection == :margin(initial.span) }
@@ -57,6 +58,19 @@ spec fn is_outcome(before: Sheet, letter: Letter, wanted: [Letter?], after: Game
   }
 }
 
+// What asking for a swap has to lead to. The lines change places unless one is inked, and then the
+// player is told which.
+spec fn is_swap_outcome(before: Sheet, one: Size, other: Size, after: Game) -> Bool {
+  (first, second) = (before.lines[one], before.lines[other])
+  if first.is_inked or second.is_inked {
+    after.notice is some(:refused(:inked(ending)))
+      and ((first.is_inked and ending == first.ending)
+        or (second.is_inked and ending == second.ending))
+  } else {
+    after.sheet.lines[one] == second and after.sheet.lines[other] == first and after.notice is none
+  }
+}
+
 pub fn Game.new(sheet: Sheet) -> Game {
   claim result.sheet == sheet
 
@@ -68,6 +82,7 @@ pub fn Game.new(sheet: Sheet) -> Game {
 // If there's only one leaf, its initial has to stand beside every line, so they're all marked
 // whenever nothing else is.
 pub fn Game.select(edit self, selection: Selection) {
+  require if selection is :line(row) { row < @sheet.lines.size }
   claim if selection != :nothing and not @sheet.is_won() { @selection == selection }
   claim identical(self, Game { ..old self, selection: @selection, notice: none, hinted: none })
 
@@ -82,6 +97,23 @@ pub fn Game.select(edit self, selection: Selection) {
 
 // The first tap picks a line up, and the second says where it goes.
 pub fn Game.tap_line(edit self, row: Size) {
+  spec before = old @sheet
+  claim if not before.is_won() {
+    if old @selection is :line(held) {
+      is_swap_outcome(before, held, row, self)
+    } else if before.lines[row].is_inked {
+      @notice == :refused(:inked(before.lines[row].ending))
+    } else {
+      @selection == :line(row) and @sheet == before
+    }
+  }
+
+  claim every at, line in before.lines {
+    at == row or old @selection == :line(at) or @sheet.lines[at] == line
+  }
+
+  claim @sheet.margin == before.margin
+
   if @sheet.is_won() { return }
 
   line = @sheet.lines[row]
@@ -97,10 +129,7 @@ pub fn Game.tap_line(edit self, row: Size) {
 pub fn Game.swap(edit self, one: Size, other: Size) {
   require one < @sheet.lines.size and other < @sheet.lines.size
   spec before = old @sheet
-  claim if not (before.is_won() or before.lines[one].is_inked or before.lines[other].is_inked) {
-    @sheet.lines[one] == before.lines[other] and @sheet.lines[other] == before.lines[one]
-  }
-
+  claim if not before.is_won() { is_swap_outcome(before, one, other, self) }
   claim every row, line in before.lines { row == one or row == other or @sheet.lines[row] == line }
   claim @sheet.margin == before.margin
 
@@ -128,6 +157,12 @@ pub fn Game.swept(self, from: Size, to: Size) -> Span {
   require from < @sheet.lines.size
   claim never panics
 
+  // It takes in the row where it ends, and none but those that it crossed or had hold of.
+  claim result.top <= to <= result.bottom
+  claim every row in result.top..=result.bottom {
+    min(from, to) <= row <= max(from, to) or is_held_with(self, from, row)
+  }
+
   span = @span_at(from)
   if to < span.top or (from == span.top and to <= span.bottom) {
     Span { top: to, bottom: span.bottom }
@@ -135,6 +170,15 @@ pub fn Game.swept(self, from: Size, to: Size) -> Span {
     Span { top: span.top, bottom: to }
   } else {
     span
+  }
+}
+
+// Whether two rows are in one initial or, if the first is bare, in one mark.
+spec fn is_held_with(game: Game, from: Size, row: Int) -> Bool {
+  if game.sheet.margin.letters[from] is some(letter) {
+    game.sheet.margin.letters.get(row) == some(some(letter))
+  } else {
+    game.selection is :margin(marked) and marked.has(from) and marked.has(row)
   }
 }
 
@@ -177,6 +221,10 @@ pub fn Game.choose(edit self, letter: Letter) {
   claim if old @selection is :line(row) {
     wanted = with_letter(old @sheet.margin.letters, letter, Span { top: row, bottom: row })
     is_outcome(old @sheet, letter, wanted, self)
+  }
+
+  claim if old @selection == :nothing and not (old @sheet).is_won() {
+    identical(self, Game { ..old self, notice: :nowhere_to_paint })
   }
 
   claim @sheet.lines == old @sheet.lines
@@ -292,7 +340,11 @@ fn Game.previous_sheet(self) -> Sheet {
   sheet
 }
 
-pub fn Game.can_undo(self) -> Bool { @history.can_undo() }
+pub fn Game.can_undo(self) -> Bool {
+  claim if @previous_sheet() != @sheet { result }
+
+  @history.can_undo()
+}
 
 pub fn Game.undo(edit self) {
   claim @sheet == (old self).previous_sheet()

@@ -40,6 +40,13 @@ pub fn Progress.record(edit self, page: Folio, seen: Sheet, sheet: Sheet) {
     @is_under_way(page) == (sheet != Sheet(sheet.puzzle) and not sheet.is_won())
   }
 
+  // A won page is marked with the initials that won it, and stays marked until it's won again.
+  claim if is_current and sheet.is_won() {
+    every letter in Letter.all {
+      @initials_of(page).has(letter) == sheet.margin.letters.has(letter)
+    }
+  }
+
   claim if not sheet.is_won() { identical(@winning_initials, old @winning_initials) }
 
   if @resume(page, seen.puzzle) != seen { return }

@@ -55,6 +55,12 @@ pub fn Sheet.swap(edit self, one: Size, other: Size) {
   require one < @lines.size and other < @lines.size
   claim fails == (old @lines[one].is_inked or old @lines[other].is_inked)
   claim if fails { identical(self, old self) }
+  claim if fails refusal {
+    any row in [one, other] {
+      @lines[row].is_inked and refusal == :inked(@lines[row].ending)
+    }
+  }
+
   claim if succeeds {
     @lines[one] == old @lines[other] and @lines[other] == old @lines[one]
   }
