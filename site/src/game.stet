@@ -311,10 +311,11 @@ pub fn Game.scrape(edit self) {
 // A hint selects what it's about, and leaves the move to the player.
 pub fn Game.ask_for_hint(edit self) {
   claim identical(@sheet, old @sheet)
+  claim @sheet.is_won() or @notice is some(:hint(_))
 
   if @sheet.is_won() { return }
 
-  hint = hints.next_hint(@sheet) else return
+  hint = hints.next_hint(@sheet) else panic("a page that can be won has a hint until it is")
   @selection = match hint {
     :dead_end(initial) | :clash(initial) | :place(initial) => :margin(initial.span)
     :swap(row, _) => :line(row)

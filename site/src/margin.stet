@@ -79,7 +79,7 @@ pub fn Margin.span_of(self, letter: Letter) -> Span? {
 
 pub fn Margin.initial_at(self, row: Size) -> Initial? {
   letter = try @letters[row]
-  Initial { letter, span: try @span_of(letter) }
+  Initial { letter, span: @span_of(letter) else panic("a letter in the margin has a span") }
 }
 
 // The initials, from the top of the page down.
