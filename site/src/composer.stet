@@ -11,7 +11,8 @@ pub data Recipe { heights: List<Size>, inked_pairs: Size, lone_endings: Size }
 
 const drafts_to_compare = 12
 
-// The same seed always gives the same page.
+// The same seed always gives the same page. So this only draws with `below`, `sample` and
+// `shuffle`, which Stet promises to keep the same between releases.
 pub fn compose(recipe: Recipe, seed: Int) -> Puzzle {
   var rng = random.new(seed), drafts = List<Puzzle>()
   while drafts.size < drafts_to_compare {
@@ -58,7 +59,10 @@ fn draft(recipe: Recipe, edit rng: Rng) -> Puzzle? {
   rng.shuffle(edit groups)
   var lines = groups.flat_map(group => group).map(ending => Line { ending })
   for _ in 0..recipe.inked_pairs {
-    top = try rng.choice(places_for_a_pair(lines))
+    places = places_for_a_pair(lines)
+    if places.is_empty() { return none }
+
+    top = places[rng.below(places.size)]
     lines[top].is_inked = true
     lines[top + 1].is_inked = true
   }
