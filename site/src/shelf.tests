@@ -196,3 +196,15 @@ test "the contents lead to every page that has unfinished work, whatever kind it
 
   expect tab.count(css("a small")) == pages.size
 }
+
+test "a page can be played when nothing can be saved, even if storage is damaged too" {
+  tab = test_tabs.open_blank_tab()
+  if each(false, true) { tab.store(:local, "one-golden-initial", "[1, 2") }
+  tab.visit("/?page=3")
+  tab.set_storage_full(true)
+  paint(tab, "Q", 1, 1)
+  paint(tab, "D", 4, 4)
+  expect initials(tab) == "Q..D.."
+  tab.click("Undo")
+  expect initials(tab) == "Q....."
+}
