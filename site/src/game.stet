@@ -195,7 +195,7 @@ pub fn Game.sweep(edit self, from: Size, to: Size) {
       with_letter(without_letter(before.margin.letters, pulled), pulled, (old self).swept(from, to))
     is_outcome(before, pulled, wanted, self)
   } else {
-    @sheet == before
+    @sheet == before and (before.is_won() or @selection == :margin((old self).swept(from, to)))
   }
 
   claim @sheet.lines == before.lines
