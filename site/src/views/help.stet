@@ -41,7 +41,9 @@ pub view Help(on.close) {
     </div>
     <section class="wide-only">
       <h3>"Keys"</h3>
-      <p>"Tab goes to the rows, the arrows move about them, Enter taps, and typing a letter chooses it."</p>
+      <p>
+        "Tab goes to the rows, the arrows move about them, Enter taps, and typing a letter chooses it."
+      </p>
       <shortcuts.Sheet commands={keys.commands}/>
     </section>
   </dialog.Dialog>
