@@ -1,4 +1,5 @@
 // What happens when the saved text isn't as the game wrote it.
+import random { Rng }
 import test_tabs { BrowserTab, css }
 import ./app { initials, is_gilded, paint }
 
@@ -45,4 +46,104 @@ test "text that can't be read at all starts the game afresh, and says so" {
   expect not tells_of_damage(tab) and tab.stored(:local, "{storage_key}.unread") == "[1, 2"
   tab.visit("/?page=1")
   expect is_gilded(tab, "B") and finished(tab) == "1 of 15 finished"
+}
+
+// A page's work, as its lines with their initials in small letters, and whether that wins it.
+data Kept { id: Text, words: Text, winners: List<Text> = [] }
+
+const kept_pages: List<Kept> = [
+  Kept { id: "1", words: "bRAIN bLOW bRAVE", winners: ["b"] },
+  Kept { id: "3", words: "qUILL qUILT .UEST .RAGON .REAM .AWN" },
+  Kept {
+    id: "2027-01-08",
+    words: ".ENSE xNIGHT xNACK .UNCH .ILLOW .IMBER .LIGHT .LANT .HALE .ICKET .NOB",
+  },
+  Kept {
+    id: "short-5",
+    words: "pLUMP pENCE pOUNCE dOOM dRAB wRIT wASTE wISDOM",
+    winners: ["p", "d", "w"],
+  },
+  Kept { id: "4", words: "tOAST tIME tALLOW nERVE nOOSE nOTION nURSE", winners: ["t", "n"] },
+]
+
+// The format is written out here, so that a change to the game's own can't go unnoticed.
+fn Kept.work_entry(self) -> Text {
+  rows = @words.words().list().map(word => {
+    letter = if word.starts_with(".") { "" } else { `,"letter":"` + word[..1] + `"` }
+    `{"ending":"` + word[1..] + `"` + letter + "}"
+  })
+
+  "\"{@id}\":[{rows.join(",")}]"
+}
+
+fn Kept.win_entry(self) -> Text { "\"{@id}\":[\"{@winners.join(`","`)}\"]" }
+
+fn intact_text() -> Text {
+  work = kept_pages.map(page => page.work_entry())
+  wins = kept_pages.filter(page => not page.winners.is_empty()).map(page => page.win_entry())
+  `{"work":{` + work.join(",") + `},"winning_initials":{` + wins.join(",") + "}}"
+}
+
+fn expect_work(tab: BrowserTab, page: Kept) {
+  tab.visit("/?page={page.id}")
+  words = page.words.words().list()
+  expect tab.texts(css(".ending")) == words.map(word => Text(word[1..]))
+  expect initials(tab) == words.map(word => word[..1].upper_ascii()).join("")
+}
+
+// The contents only show the wins of the book's pages.
+fn expect_win(tab: BrowserTab, page: Kept) {
+  if page.winners.is_empty() or page.id.to_int() is none { return }
+  tab.click("Contents")
+  expect tab.attribute(css("a[href='?page={page.id}'] .won"), "aria-label")
+    == "finished with {page.winners.join(", ").upper_ascii()}"
+  tab.click("Close")
+}
+
+test "all that the game has saved opens as it was, with no message" {
+  tab = open_with(intact_text(), "/")
+  for page in kept_pages {
+    expect_work(tab, page)
+    expect_win(tab, page)
+    expect not tells_of_damage(tab)
+  }
+}
+
+// Some of these leave the whole text as JSON, and some don't.
+fn spoil(entry: Str, edit rng: Rng) -> Text {
+  (name, _) = entry.cut(':')
+  at = 1 + rng.below(entry.size - 2)
+  junk = ["7", "null", "[]", "\{}", `"b"`, "[7]", `["bb"]`, `[{"ending":"ZZZ"}]`, "[[[", `"\ud800"`]
+  match rng.below(4) {
+    0 => "{name}:{junk[rng.below(junk.size)]}"
+    1 => entry[..at]
+    2 => entry[at..].replace(":", "")
+    else => entry[..at] + [`"`, "[", "]", "\\", "#"][rng.below(5)] + entry[at..]
+  }
+}
+
+test "whatever befalls one page's work or win, all else is kept and the player is told once" {
+  set_time_limit(120s)
+  var rng = random.new(each(0..12))
+  victim = kept_pages[rng.below(kept_pages.size)]
+  is_win_spoiled = not victim.winners.is_empty() and rng.chance(0.4)
+  entry = if is_win_spoiled { victim.win_entry() } else { victim.work_entry() }
+  saved = intact_text().replace(entry, spoil(entry, edit rng))
+
+  tab = open_with(saved, "/?page={victim.id}")
+  expect tells_of_damage(tab)
+  tab.click("Contents")
+  tab.click(css(".title", text: "2. Neighbors"))
+  expect tells_of_damage(tab) and tab.stored(:local, storage_key) == saved
+  tab.press_in("Margin of line 1", "enter")
+  tab.press("w")
+  expect not tells_of_damage(tab) and tab.stored(:local, "{storage_key}.unread") == saved
+
+  for page in kept_pages {
+    if page != victim or is_win_spoiled { expect_work(tab, page) }
+    if page != victim or not is_win_spoiled { expect_win(tab, page) }
+  }
+
+  tab.visit("/?page={victim.id}")
+  expect not tells_of_damage(tab)
 }
