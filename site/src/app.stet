@@ -39,6 +39,8 @@ view Scriptorium(open: Folio) {
   var game = Game(@shelved)
   var listener = shortcuts.Listener()
 
+  task check_saved_work { shelf.check_against(open, @entry.puzzle) }
+
   task keep_in_step {
     restart on @game.sheet, @shelved
 
@@ -61,6 +63,9 @@ view Scriptorium(open: Folio) {
     <div class="brief">
       <p class="caption">{open.caption()}</p>
       <p class="advice">{@entry.advice}</p>
+      if shelf.is_damaged {
+        <p class="warning" role="alert">"Some saved work couldn't be read."</p>
+      }
     </div>
     <Parchment game={edit @game} title={@entry.title} shows_gloss={@shows_gloss}/>
     <div class="desk">

@@ -49,9 +49,9 @@ test "text that can't be read at all starts the game afresh, and says so" {
 }
 
 // A page's work, as its lines with their initials in small letters, and whether that wins it.
-data Kept { id: Text, words: Text, winners: List<Text> = [] }
+pub data Kept { id: Text, words: Text, winners: List<Text> = [] }
 
-const kept_pages: List<Kept> = [
+pub const kept_pages: List<Kept> = [
   Kept { id: "1", words: "bRAIN bLOW bRAVE", winners: ["b"] },
   Kept { id: "3", words: "qUILL qUILT .UEST .RAGON .REAM .AWN" },
   Kept {
@@ -67,7 +67,7 @@ const kept_pages: List<Kept> = [
 ]
 
 // The format is written out here, so that a change to the game's own can't go unnoticed.
-fn Kept.work_entry(self) -> Text {
+pub fn Kept.work_entry(self) -> Text {
   rows = @words.words().list().map(word => {
     letter = if word.starts_with(".") { "" } else { `,"letter":"` + word[..1] + `"` }
     `{"ending":"` + word[1..] + `"` + letter + "}"
@@ -76,9 +76,9 @@ fn Kept.work_entry(self) -> Text {
   "\"{@id}\":[{rows.join(",")}]"
 }
 
-fn Kept.win_entry(self) -> Text { "\"{@id}\":[\"{@winners.join(`","`)}\"]" }
+pub fn Kept.win_entry(self) -> Text { "\"{@id}\":[\"{@winners.join(`","`)}\"]" }
 
-fn intact_text() -> Text {
+pub fn intact_text() -> Text {
   work = kept_pages.map(page => page.work_entry())
   wins = kept_pages.filter(page => not page.winners.is_empty()).map(page => page.win_entry())
   `{"work":{` + work.join(",") + `},"winning_initials":{` + wins.join(",") + "}}"
@@ -146,4 +146,44 @@ test "whatever befalls one page's work or win, all else is kept and the player i
 
   tab.visit("/?page={victim.id}")
   expect not tells_of_damage(tab)
+}
+
+test "a tab that missed a write salvages from the newest text" {
+  tab = open_with("[1, 2", "/?page=2")
+  tab.store(:local, storage_key, intact_text() + "#", is_heard: false)
+  paint(tab, "W", 1, 1)
+  for page in kept_pages[..2] { expect_work(tab, page) }
+}
+
+test "a move in one tab ends the message in the others, but not one that couldn't be saved" {
+  one = open_with(intact_text() + "#", "/?page=2")
+  other = test_tabs.open_tab("/?page=3")
+  one.set_storage_full(true)
+  paint(one, "W", 1, 1)
+  expect tells_of_damage(one) and tells_of_damage(other)
+  one.set_storage_full(false)
+  paint(one, "W", 2, 2)
+  expect not tells_of_damage(one) and not tells_of_damage(other)
+  expect initials(one) == "WW...." and initials(other) == "QQ...."
+}
+
+test "work that doesn't fit a loose leaf is set aside once that leaf has been opened" {
+  saved = intact_text().replace("ISDOM", "AIN")
+  tab = open_with(saved, "/?page=short-5")
+  expect initials(tab) == "........" and tells_of_damage(tab)
+  tab.click("Contents")
+  tab.click(css(".title", text: "2. Neighbors"))
+  expect tells_of_damage(tab)
+  paint(tab, "W", 1, 1)
+  tab.back()
+  expect not tells_of_damage(tab) and tab.stored(:local, "{storage_key}.unread") == saved
+}
+
+test "a move that leaves nothing to keep still replaces the damaged text" {
+  saved = `{"work":{` + kept_pages[1].work_entry() + `,"4":7}}`
+  tab = open_with(saved, "/?page=3")
+  tab.click("Start over")
+  tab.reload()
+  expect initials(tab) == "......" and not tells_of_damage(tab)
+  expect tab.stored(:local, "{storage_key}.unread") == saved
 }

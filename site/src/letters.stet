@@ -1,3 +1,5 @@
+import json { Json }
+
 pub type Letter =
   | a
   | b
@@ -25,6 +27,8 @@ pub type Letter =
   | x
   | y
   | z
+
+pub Letter is Json
 
 pub fn Letter.capital(self) -> Text { @name.upper_ascii() }
 

@@ -5,6 +5,7 @@ import ./letters { Letter }
 import ./lexicon
 import ./puzzle { Puzzle }
 import ./replay { replay }
+import ./salvage { names, scraps }
 import ./sheet { Sheet }
 
 data Row is Json { ending: Text, letter: Letter? = none }
@@ -15,7 +16,9 @@ pub type Progress {
   winning_initials: Map<Text, List<Letter>> = Map(),
 }
 
-pub Progress is Json
+pub Progress is Json { null_is_none = false }
+
+const field_names: List<Text> = ["ending", "letter", "work", "winning_initials"]
 
 pub fn Progress.new() -> Progress { Progress {} }
 
@@ -82,7 +85,11 @@ pub fn Progress.resume(self, page: Folio, puzzle: Puzzle) -> Sheet {
   }
 
   rows = @work.get(page.id()) else return Sheet(puzzle)
-  replay(puzzle, rows.map(row => row.ending), rows.map(row => row.letter)) else Sheet(puzzle)
+  set_out(rows, puzzle) else Sheet(puzzle)
+}
+
+fn set_out(rows: [Row], puzzle: Puzzle) -> Sheet? {
+  replay(puzzle, rows.map(row => row.ending), rows.map(row => row.letter))
 }
 
 // This is empty if the page has never been won.
@@ -105,4 +112,81 @@ pub fn Progress.pages_under_way(self) -> List<Folio> {
 
 pub fn Progress.unfinished_pages(self) -> List<Folio> {
   folio.bound_pages().filter(page => @initials_of(page).is_empty())
+}
+
+// Some pages' puzzles, by id. Composing a page takes a moment, so the work on any other page is
+// trusted to fit it.
+pub type Puzzles = Map<Text, Puzzle>
+
+pub const book_puzzles: Puzzles = Map.of(folio.bound_pages(), it => (it.id(), it.entry().puzzle))
+
+// Reads saved text, or gives none if any of it is damaged.
+pub fn read_intact(text: Str, puzzles: Puzzles) -> Progress? {
+  progress = try json.try_decode<Progress>(text)
+
+  // That skips a name that's been garbled. The strict reader would add a quarter to the download.
+  if not names(text).all(name => field_names.has(name) or is_page_id(name)) { return none }
+  if progress.sound_part(puzzles) == progress { progress } else { none }
+}
+
+// All that can still be read of damaged text. If damage has given an entry another page's id, that
+// page keeps the one that suits it.
+pub fn salvage(text: Str, puzzles: Puzzles) -> Progress {
+  var progress = Progress()
+  for scrap in scraps(text) {
+    page = Folio.read(scrap.id) else continue
+    rows = json.try_decode<List<Row>>(scrap.list) else continue
+    if not progress.work.has(scrap.id) or set_out(rows, page.entry().puzzle) is not none {
+      progress.work[scrap.id] = rows
+    }
+  }
+
+  for scrap in scraps(text.cut_text(`"winning_initials"`).1 else text) {
+    page = Folio.read(scrap.id) else continue
+    letters = json.try_decode<List<Letter>>(scrap.list) else continue
+    if not progress.winning_initials.has(scrap.id) or could_win(letters, page.entry().puzzle) {
+      progress.winning_initials[scrap.id] = letters
+    }
+  }
+
+  progress.sound_part(puzzles)
+}
+
+fn could_win(letters: [Letter], puzzle: Puzzle) -> Bool {
+  letters.size <= puzzle.allowance
+    and puzzle.lines.all(line => letters.any(it => lexicon.is_word(it, line.ending)))
+}
+
+// Leaves out the entries that are empty, name no page, or don't fit their page.
+pub fn Progress.sound_part(self, puzzles: Puzzles) -> Progress {
+  // No page loses its win, or any work that could be resumed, whatever the other entries hold.
+  claim every page: Folio {
+    if is_page_id(page.id()) { result.initials_of(page) == @initials_of(page) }
+  }
+
+  claim every id, rows in @work {
+    every left: Sheet {
+      is_for_page = is_page_id(id) and (not puzzles.has(id) or puzzles.get(id) == left.puzzle)
+      if is_for_page and not rows.is_empty() and describes(rows, left) {
+        result.work.get(id) == rows
+      }
+    }
+  }
+
+  var sound = copy self
+  sound.work.retain(
+    (id, rows) => is_page_id(id) and not rows.is_empty() and may_fit(rows, puzzles.get(id))
+  )
+  sound.winning_initials.retain((id, letters) => is_page_id(id) and not letters.is_empty())
+  sound
+}
+
+fn is_page_id(id: Str) -> Bool { Folio.read(id) is some(page) and page.id() == id }
+
+fn may_fit(rows: [Row], puzzle: read Puzzle?) -> Bool {
+  claim every left: Sheet {
+    if (puzzle is none or puzzle == left.puzzle) and describes(rows, left) { result }
+  }
+
+  set_out(rows, puzzle else return true) is not none
 }

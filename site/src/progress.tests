@@ -1,3 +1,4 @@
+import ./damage { intact_text, kept_pages }
 import ./span { Span }
 
 const page = Folio.bound(2)
@@ -67,4 +68,77 @@ test "a page is under way from its first move until it's won, and again if that'
   expect progress.pages_under_way().is_empty()
   progress.record(leaf, sheet, begun)
   expect progress.pages_under_way() == [leaf]
+}
+
+const intact = json.try_decode<Progress>(intact_text()) else panic("the sample is JSON")
+
+// Reads the sample with one entry spoiled, as the shelf would. Every other entry has to be kept.
+fn expect_others_kept(entry: Str, spoiled: Str) {
+  text = intact_text().replace(entry, spoiled)
+  found = read_intact(text, book_puzzles) else salvage(text, book_puzzles)
+  for kept in kept_pages {
+    expect kept.work_entry() == entry or found.work.get(kept.id) == intact.work.get(kept.id)
+    if not kept.winners.is_empty() and kept.win_entry() != entry {
+      expect found.winning_initials.get(kept.id) == intact.winning_initials.get(kept.id)
+    }
+  }
+
+  // Once that's saved, there's nothing more to report.
+  expect read_intact(json.encode(found), book_puzzles) == found
+}
+
+fn entries() -> List<Text> {
+  wins = kept_pages.filter(kept => not kept.winners.is_empty())
+  kept_pages.map(kept => kept.work_entry()) + wins.map(kept => kept.win_entry())
+}
+
+test "losing or changing any one character of an entry costs no other" {
+  set_time_limit(120s)
+  put = each("", `"`, "[", "]", "}", "1", "4")
+  for entry in entries() {
+    for at in 0..entry.size {
+      expect_others_kept(entry, entry[..at] + put + entry[at + 1..])
+    }
+  }
+}
+
+test "nor does any text or JSON in an entry's place" (which: u8, junk: Text, value: json.Sample) {
+  entry = entries()[Int(which) % entries().size]
+  expect_others_kept(entry, junk)
+  expect_others_kept(entry, "{entry.cut(':').0}:{value.tree().json()}")
+}
+
+test "nor does giving an entry another page's id" {
+  set_time_limit(120s)
+  for entry in entries() {
+    for kept in kept_pages {
+      expect_others_kept(entry, "\"{kept.id}\"{entry[entry.find(':') else 0..]}")
+    }
+  }
+}
+
+test "damage that's still JSON is noticed, and makes up no win" {
+  text = each(
+    `{"work":{"4":["b"]},"winning_initials":{}}`,
+    `{"work":{"4":[]}}`,
+    `{"work":{"4":[{"ending":"RAIN"}]}}`,
+    `{"work":{"long-5.":[{"ending":"RAIN"}]}}`,
+    `{"work":null}`,
+    `{"winning_initials":{"4":[]}}`,
+    `{"winning_initials":{"04":["t","n"]}}`,
+  )
+  expect read_intact(text, book_puzzles) is none and salvage(text, book_puzzles) == Progress()
+}
+
+test "a garbled name is noticed, though the JSON can be read without it" {
+  text = intact_text().replace(`"UILT","letter"`, `"UILT","lettes"`)
+  expect read_intact(text, book_puzzles) is none
+  expect salvage(text, book_puzzles).work.get("3")?.map(row => row.letter)
+    == [:q, none, none, none, none, none]
+}
+
+test "damage outside the entries costs none of them" {
+  (part, spoiled) = each(("work", "worm"), ("winning", "whining"), ("]}}", "]"), ("]},", "]"))
+  text = intact_text().replace(part, spoiled)
+  expect read_intact(text, book_puzzles) is none and salvage(text, book_puzzles) == intact
 }

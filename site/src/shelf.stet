@@ -2,20 +2,46 @@
 import router
 import storage
 import ./folio { Folio, Length }
-import ./progress { Progress }
+import ./progress { Progress, Puzzles }
+import ./puzzle { Puzzle }
 import ./sheet { Sheet }
 
-live saved = storage.slot("one-golden-initial", Progress())
+const storage_key = "one-golden-initial"
 
-pub live so_far = @saved.value
+// The book's, and those of any other pages that this tab has opened.
+var puzzles = progress.book_puzzles
+
+// Damaged text is unreadable to `saved`, which sets it aside at the next save. Until then, what can
+// be salvaged stands in for it. The default is none since a slot doesn't save a value that it
+// already has, and Start over may leave an empty Progress to put in the damaged text's place.
+live saved = storage.slot<Progress?>(storage_key, none, from_text: if_intact(_, @puzzles))
+live raw = storage.slot(storage_key, "", from_text: as_it_is)
+
+fn if_intact(text: Str, known: Puzzles) -> Progress?? {
+  some(some(try progress.read_intact(text, known)))
+}
+
+fn as_it_is(text: Str) -> Text? { text }
+
+pub live so_far = @saved.value else progress.salvage(@raw.value, @puzzles)
+pub live is_damaged = @saved.is_unreadable
 
 // This is worked out once, so that the page doesn't turn by itself when it's won.
 var bookmark = @so_far.unfinished_pages().first() else Folio.bound(1)
 
 pub live open_folio = Folio.read(router.query("page") else "") else @bookmark
 
+// From now on, saved work that doesn't fit this page counts as damage.
+pub fn check_against(page: Folio, puzzle: Puzzle) { @puzzles[page.id()] = puzzle }
+
 pub fn keep(page: Folio, seen: Sheet, sheet: Sheet) {
-  @saved.change(it => it.record(page, seen, sheet))
+  // A frozen tab misses writes, and mustn't save over them.
+  @saved.read_again()
+  @raw.read_again()
+
+  var next = if @is_damaged { @so_far.sound_part(@puzzles) } else { copy @so_far }
+  next.record(page, seen, sheet)
+  if next != @so_far { @saved.set(next) }
 }
 
 pub fn turn_to(page: Folio) { router.push("?page={page.id()}") }

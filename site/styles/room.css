@@ -54,6 +54,7 @@ h1 .versal { font-size: 1.5em; vertical-align: -0.1em; fill: url(#gold) }
 .brief p { margin: 0 }
 .caption { color: var(--gold); font-size: 0.8rem; letter-spacing: 0.14em; text-transform: uppercase }
 .advice { font-size: 1.05rem; font-style: italic; line-height: 1.35 }
+.brief .warning { margin-top: 0.6rem; padding-left: 0.6rem; color: #ffc9a8; border-left: 2px solid; line-height: 1.3 }
 
 @media (max-width: 799px) {
   .scriptorium {
@@ -67,5 +68,5 @@ h1 .versal { font-size: 1.5em; vertical-align: -0.1em; fill: url(#gold) }
   .scriptorium nav span { display: none }
   .scriptorium h1 { font-size: 1.25rem }
   .brief { margin: 0.3rem 0 0.6rem }
-  .advice { font-size: 0.92rem }
+  .advice, .brief .warning { font-size: 0.92rem }
 }
