@@ -1,6 +1,7 @@
 // Which page an address opens, and what the address then says.
-import test_tabs { BrowserTab, css }
+import test_tabs { BrowserTab, css, open_tab }
 import ./app { open_page }
+import ./folio { Folio }
 
 with test_tabs
 
@@ -17,4 +18,43 @@ test "a broken address says which page it opened instead, until a move is made" 
   tab.visit("/?page=16")
   expect caption(tab) == "Page 2 of 15"
   expect warnings(tab) == ["That address names no page, so here is page 2."]
+}
+
+test "a link opens the page that was sent with no message, or if it's been mangled, says so" {
+  set_time_limit(120s)
+  sent = each("7", "2027-01-08", "short-5")
+  tab = open_page(sent)
+  expect caption(tab) == Folio.read(sent)?.caption() and warnings(tab).is_empty()
+
+  for (before, after) in [
+    ("", "."), ("", ")"), ("", "%20"), ("", "%"), ("", "/"), ("(", ""), ("-", ""),
+  ] {
+    tab.visit("/?page={before}{sent}{after}")
+    expect warnings(tab) == ["That address names no page, so here is page 1."]
+  }
+
+  tab.visit("/?page=")
+  expect caption(tab) == "Page 1 of 15" and warnings(tab).size == 1
+}
+
+test "the bare address gets no message, even with a tag that another site has added" {
+  expect warnings(open_tab(each("/", "/?from=feed", "/#top"))).is_empty()
+}
+
+test "the message outlasts all but a move or a turn of the page, and doesn't come back" {
+  tab = open_page("16")
+  for key in ["?", "escape", "ctrl+z", "backspace"] { tab.press(key) }
+  tab.press_in(css("#line-0"), "enter")
+  expect warnings(tab).size == 1
+
+  if each(true, false) {
+    tab.press_in(css("#line-1"), "enter")
+    expect warnings(tab).is_empty()
+    tab.press("ctrl+z")
+  } else {
+    tab.click("Contents")
+    tab.click(css(".title", text: "2. Neighbors"))
+  }
+
+  expect warnings(tab).is_empty()
 }
