@@ -37,14 +37,25 @@ view Scriptorium(open: Folio) {
   live shelved = shelf.so_far.resume(open, @entry.puzzle)
   var seen = @shelved  // What was on the shelf when this tab last looked.
   var game = Game(@shelved)
+  var is_stand_in = false  // Whether a broken address led here, and no move has been made since.
   var listener = shortcuts.Listener()
+
+  task check_address {
+    run while shelf.is_address_broken
+
+    @is_stand_in = true
+  }
 
   task check_saved_work { shelf.check_against(open, @entry.puzzle) }
 
   task keep_in_step {
     restart on @game.sheet, @shelved
 
-    if @game.sheet != @seen { shelf.keep(open, @seen, @game.sheet) }
+    if @game.sheet != @seen {
+      shelf.keep(open, @seen, @game.sheet)
+      @is_stand_in = false
+    }
+
     @seen = @shelved
 
     // Another tab has moved. A new game has no steps of Undo, which would erase that tab's work.
@@ -63,6 +74,9 @@ view Scriptorium(open: Folio) {
     <div class="brief">
       <p class="caption">{open.caption()}</p>
       <p class="advice">{@entry.advice}</p>
+      if @is_stand_in {
+        <p class="warning" role="alert">"That address names no page, so here is page {open.id()}."</p>
+      }
       if shelf.is_damaged {
         <p class="warning" role="alert">"Some saved work couldn't be read."</p>
       }

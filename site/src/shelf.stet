@@ -29,7 +29,12 @@ pub live is_damaged = @saved.is_unreadable
 // This is worked out once, so that the page doesn't turn by itself when it's won.
 var bookmark = @so_far.unfinished_pages().first() else Folio.bound(1)
 
-pub live open_folio = Folio.read(router.query("page") else "") else @bookmark
+live named = Folio.read(router.query("page") else "")
+
+pub live open_folio = @named else @bookmark
+
+// An address with no `page` at all is the site's bare one, and isn't broken.
+pub live is_address_broken = @named is none and router.query("page") is not none
 
 // From now on, saved work that doesn't fit this page counts as damage.
 pub fn check_against(page: Folio, puzzle: Puzzle) { @puzzles[page.id()] = puzzle }
