@@ -19,6 +19,8 @@ test "the site opens at the first unfinished page, and stays there when that's w
   tab.click("B")
   expect tab.texts(css(".caption")) == ["Page 1 of 15"]
   tab.reload()
+  expect tab.texts(css(".caption")) == ["Page 1 of 15"]
+  tab.visit("/")
   expect tab.texts(css(".caption")) == ["Page 2 of 15"]
 }
 

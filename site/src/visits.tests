@@ -1,6 +1,6 @@
 // Which page an address opens, and what the address then says.
 import test_tabs { BrowserTab, css, open_tab }
-import ./app { open_page }
+import ./app { is_gilded, open_page }
 import ./folio { Folio }
 
 with test_tabs
@@ -11,7 +11,7 @@ fn warnings(tab: BrowserTab) -> List<Text> { tab.texts(css(".warning")) }
 
 test "a broken address says which page it opened instead, until a move is made" {
   tab = open_page(each("long-5.", "16", "2027-02-30"))
-  expect caption(tab) == "Page 1 of 15"
+  expect caption(tab) == "Page 1 of 15" and tab.address() == "/?page=1"
   expect warnings(tab) == ["That address names no page, so here is page 1."]
   tab.click("B")
   expect warnings(tab).is_empty()
@@ -57,4 +57,17 @@ test "the message outlasts all but a move or a turn of the page, and doesn't com
   }
 
   expect warnings(tab).is_empty()
+}
+
+test "the bare address becomes the page's own, so Back and a friend both get that page" {
+  tab = open_tab("/")
+  expect tab.address() == "/?page=1" and warnings(tab).is_empty()
+  tab.click("B")
+  tab.click("Turn the page")
+  tab.reload()
+  tab.back()
+  expect caption(tab) == "Page 1 of 15" and is_gilded(tab, "B")
+  tab.visit("/")
+  expect caption(tab) == "Page 2 of 15" and tab.address() == "/?page=2"
+  expect caption(open_tab(tab.address(), browser: "friend")) == "Page 2 of 15"
 }
