@@ -1,6 +1,7 @@
 // Which page an address opens, and what the address then says.
+import random
 import test_tabs { BrowserTab, css, open_tab }
-import ./app { is_gilded, open_page }
+import ./app { is_gilded, open_page, status }
 import ./folio { Folio }
 
 with test_tabs
@@ -70,4 +71,61 @@ test "the bare address becomes the page's own, so Back and a friend both get tha
   tab.visit("/")
   expect caption(tab) == "Page 2 of 15" and tab.address() == "/?page=2"
   expect caption(open_tab(tab.address(), browser: "friend")) == "Page 2 of 15"
+}
+
+// Hints win any page, and a swap's second line is the last word of its hint.
+fn win(tab: BrowserTab) {
+  while tab.is_enabled("Hint") {
+    tab.press("?")
+    words = status(tab).replace(".", "").words().list().map(word => Text(word))
+    if words[1] == "swapping" {
+      row = tab.texts(css(".ending")).find(words[4]) else panic("a hint names a line of the page")
+      tab.press_in(css("#line-{row}"), "enter")
+    } else {
+      tab.press(words[1].lower_ascii())
+    }
+  }
+}
+
+test "however a page was reached, its address gives it to a friend, and Back goes one page" {
+  set_time_limit(120s)
+  var rng = random.new(each(0..4)), history: List<Int> = [1], at = 0, won = Set<Int>()
+  (tab, friend) = (open_tab("/"), test_tabs.open_blank_tab(browser: "friend"))
+  for _ in 0..20 {
+    var arrival: Int? = none
+    match rng.below(7) {
+      0 | 1 => {
+        tab.visit(["/", "/?page=long-5.", "/?from=feed"][rng.below(3)])
+        var first = 1
+        while won.has(first) { first += 1 }
+        arrival = first
+      }
+      2 => {
+        win(tab)
+        won.add(history[at])
+      }
+      3 => if won.has(history[at]) {
+        tab.click("Turn the page")
+        arrival = history[at] + 1
+      }
+      4 => tab.reload()
+      5 => if at > 0 {
+        tab.back()
+        at -= 1
+      }
+      else => if at + 1 < history.size {
+        tab.forward()
+        at += 1
+      }
+    }
+
+    if arrival is some(number) {
+      at += 1
+      history.truncate(at)
+      history.push(number)
+    }
+
+    friend.visit(tab.address())
+    expect caption(tab) == "Page {history[at]} of 15" and caption(friend) == caption(tab)
+  }
 }
