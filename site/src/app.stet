@@ -40,10 +40,10 @@ view Scriptorium(open: Folio) {
   var is_stand_in = false  // Whether a broken address led here, and no move has been made since.
   var listener = shortcuts.Listener()
 
-  task check_address {
-    run while shelf.is_address_broken
+  task settle_address {
+    run while not shelf.is_page_named
 
-    @is_stand_in = true
+    @is_stand_in = shelf.name_open_page()
   }
 
   task check_saved_work { shelf.check_against(open, @entry.puzzle) }

@@ -26,15 +26,18 @@ fn as_it_is(text: Str) -> Text? { text }
 pub live so_far = @saved.value else progress.salvage(@raw.value, @puzzles)
 pub live is_damaged = @saved.is_unreadable
 
-// This is worked out once, so that the page doesn't turn by itself when it's won.
-var bookmark = @so_far.unfinished_pages().first() else Folio.bound(1)
-
 live named = Folio.read(router.query("page") else "")
 
-pub live open_folio = @named else @bookmark
+pub live open_folio = @named else (@so_far.unfinished_pages().first() else Folio.bound(1))
+pub live is_page_named = @named is not none
 
-// An address with no `page` at all is the site's bare one, and isn't broken.
-pub live is_address_broken = @named is none and router.query("page") is not none
+// Gives the open page its own address, with no new step for Back, and says whether the old one was
+// broken and not just bare. This also keeps the page from turning by itself when it's won.
+pub fn name_open_page() -> Bool {
+  was_broken = router.query("page") is not none
+  router.replace("?page={@open_folio.id()}")
+  was_broken
+}
 
 // From now on, saved work that doesn't fit this page counts as damage.
 pub fn check_against(page: Folio, puzzle: Puzzle) { @puzzles[page.id()] = puzzle }
