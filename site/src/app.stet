@@ -75,7 +75,9 @@ view Scriptorium(open: Folio) {
       <p class="caption">{open.caption()}</p>
       <p class="advice">{@entry.advice}</p>
       if @is_stand_in {
-        <p class="warning" role="alert">"That address names no page, so here is page {open.id()}."</p>
+        <p class="warning" role="alert">
+          "That address names no page, so here is page {open.id()}."
+        </p>
       }
       if shelf.is_damaged {
         <p class="warning" role="alert">"Some saved work couldn't be read."</p>

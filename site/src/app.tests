@@ -249,3 +249,36 @@ test "a hinted letter still moves to its rows after a wrong letter and a tap on 
   tab.click("T")
   expect initials(tab) == "TTTN..."
 }
+
+test "after a hinted letter, a line beside it or above it is only to be swapped" {
+  tab = open_page("4")
+  tab.click("Hint")
+  expect status(tab) == "Try T beside lines 1 to 3."
+  tab.click("T")
+  expect status(tab) == "TOTION isn't in the word list. Swap that line."
+  tab.click("Hint")
+  tab.click("N")
+  expect status(tab) == "TOTION isn't in the word list. Swap that line."
+  tab.click("Hint")
+  tap_line(tab, "OAST")
+  expect status(tab) == "Every line makes a word. The page is finished!"
+}
+
+test "with no hint, the advice doesn't give away that an initial is right" {
+  tab = open_page("4")
+  paint(tab, "T", 1, 3)
+  expect status(tab) == "TOTION isn't in the word list. Swap that line, or change its initial."
+}
+
+test "a hint's advice outlasts a mark and a refusal, but not a move, Undo or a reload" {
+  tab = open_page("4")
+  for key in ["?", "t", "?", "n", "escape", "x", "escape"] { tab.press(key) }
+  expect status(tab) == "TOTION isn't in the word list. Swap that line."
+  match each(0..3) {
+    0 => swap(tab, "ERVE", "OOSE")
+    1 => tab.click("Undo")
+    else => tab.reload()
+  }
+
+  expect status(tab) == "TOTION isn't in the word list. Swap that line, or change its initial."
+}
