@@ -1,6 +1,8 @@
 import ./book
+import ./folio { sample_folios }
 import ./margin { sketch }
 import ./puzzle { Puzzle }
+import ./wording
 
 fn fresh_game() -> Game { Game(Sheet(Puzzle.read("RAIN UILL *LOW *RAVE ROOM", 2))) }
 
@@ -237,4 +239,92 @@ test "after any gestures, Undo goes back through every move to the fresh page" (
   }
 
   expect game.is_untouched()
+}
+
+// What's said once nothing is selected, which is when a wrong line is complained of.
+fn advice(game: Game) -> Text {
+  var idle = copy game
+  idle.select(:nothing)
+  wording.status(idle)
+}
+
+test "a player who only follows hints is never told to change an initial" {
+  set_time_limit(120s)
+  for folio in sample_folios() {
+    var game = Game(Sheet(folio.entry().puzzle))
+    while not game.sheet.is_won() {
+      game.perform(:follow_hint)
+      expect not wording.status(game).contains("change its initial")
+    }
+  }
+}
+
+type PageIndex = Int where 1 <= it < 8
+
+test "the advice is shorter just where a hint was followed, and only until the next move" (
+  page: PageIndex,
+  steps: List<(Gesture, Bool)>,
+) {
+  set_time_limit(120s)
+  var game = Game(Sheet(book.entries[page].puzzle))
+  var asked: Hint? = none, last_row = -1
+  var gestures = List<Gesture>()
+  for (gesture, is_after_hint) in steps {
+    if is_after_hint { gestures.push(:follow_hint) }
+    gestures.push(gesture)
+  }
+
+  for gesture in gestures {
+    before = copy game
+    if gesture is :ask_for_hint | :follow_hint { asked = hints.next_hint(game.sheet) }
+    game.perform(gesture)
+
+    if game.sheet != before.sheet {
+      last_row = match asked {
+        _ if gesture is :undo => -1
+        some(:place(it)) if game.sheet.margin.span_of(it.letter) == it.span => it.span.bottom
+        some(:swap(one, other)) if is_swap_of(before.sheet, one, other, game.sheet) =>
+          Int.max_value()
+        else => -1
+      }
+    }
+
+    if game.notice is not some(:hint(_) | :refused(_)) { asked = none }
+
+    // A new Game knows nothing of hints, so its advice can give nothing away.
+    usual = advice(Game(game.sheet))
+    shorter = usual.replace("Swap that line, or change its initial.", "Swap that line.")
+    is_vouched_for = first_wrong_row(game.sheet) is some(row) and row <= last_row
+    expect advice(game) == if is_vouched_for { shorter } else { usual }
+  }
+}
+
+fn is_swap_of(before: Sheet, one: Size, other: Size, after: Sheet) -> Bool {
+  var swapped = copy before
+  swapped.swap(one, other) catch _ { return false }
+  swapped == after
+}
+
+fn first_wrong_row(sheet: Sheet) -> Size? {
+  for row, letter in sheet.margin.letters {
+    if letter is not none and not sheet.reads(row) { return row }
+  }
+
+  none
+}
+
+test "a hint can be followed by a drag, and a swap from either end" {
+  var game = Game(Sheet(Puzzle.read("OTION *IME *ALLOW ERVE OOSE OAST URSE", 2)))
+  game.paint(:t, 1, 2)
+  game.ask_for_hint()
+  game.sweep(1, 0)
+  expect advice(game) == "TOTION isn't in the word list. Swap that line."
+
+  game = Game(Sheet(Puzzle.read("REAM AWN UEST UILL UILT RAGON", 2)))
+  game.paint(:q, 0, 2)
+  game.paint(:d, 3, 5)
+  game.ask_for_hint()
+  expect game.notice == :hint(:swap(0, 3))
+  game.swap(3, 0)
+  expect advice(game) == "QAWN isn't in the word list. Swap that line."
 }
