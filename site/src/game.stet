@@ -15,14 +15,16 @@ pub type Game {
   pub readonly sheet: Sheet,
   pub readonly selection: Selection = :nothing,
   pub readonly notice: Notice? = none,
-  // The initial that a hint made the mark for. Like the mark, it outlasts a refusal's notice.
-  hinted: Initial? = none,
+  // The hint that made the selection. Like the selection, it outlasts a refusal's notice.
+  hinted: Hint? = none,
+  // If the latest move followed a hint, how many rows from the top that hint has the initials of.
+  pub readonly vouched_rows: Size = 0,
   history: undo.History<Sheet> = undo.History<Sheet>.new(),
 }
   claim if @selection is :line(row) { row < @sheet.lines.size }
   // The rows that a hint names for a letter are the ones that are marked for it.
-  claim if @notice is some(:hint(:place(initial))) { @hinted == initial }
-  claim if @hinted is some(initial) { @selection == :margin(initial.span) }
+  claim if @notice is some(:hint(hint)) { @hinted == hint }
+  claim if @hinted is some(:place(initial)) { @selection == :margin(initial.span) }
   // A refusal changes only the notice, so a hint lasts through any number of them.
   claim every pub method {
     if @notice is some(:refused(_)) { identical(self, Game { ..old self, notice: @notice }) }
@@ -30,6 +32,14 @@ pub type Game {
   // Only Hint starts a hint, and none outlasts a move.
   claim every pub method except [ask_for_hint] {
     @hinted is none or (@hinted == old @hinted and @sheet == old @sheet)
+  }
+  // What a hint vouches for lasts just until the next move, and no move without a hint starts it.
+  claim every pub method except [undo] {
+    if @sheet == old @sheet {
+      @vouched_rows == old @vouched_rows
+    } else {
+      @vouched_rows == 0 or old @hinted is some(:place(_) | :swap(_, _))
+    }
   }
   // No gesture, Undo or Start over changes which page this is, or how much gold it has.
   claim every pub method { @sheet.puzzle == old @sheet.puzzle }
@@ -72,7 +82,7 @@ spec fn is_swap_outcome(before: Sheet, one: Size, other: Size, after: Game) -> B
 }
 
 pub fn Game.new(sheet: Sheet) -> Game {
-  claim result.sheet == sheet
+  claim result.sheet == sheet and result.vouched_rows == 0
 
   var game = Game { sheet }
   game.select(:nothing)
@@ -113,6 +123,9 @@ pub fn Game.tap_line(edit self, row: Size) {
   }
 
   claim @sheet.margin == before.margin
+  claim if @sheet != before and old @selection is :line(held) and old @hinted == :swap(held, row) {
+    @vouched_rows == @sheet.lines.size
+  }
 
   if @sheet.is_won() { return }
 
@@ -132,6 +145,10 @@ pub fn Game.swap(edit self, one: Size, other: Size) {
   claim if not before.is_won() { is_swap_outcome(before, one, other, self) }
   claim every row, line in before.lines { row == one or row == other or @sheet.lines[row] == line }
   claim @sheet.margin == before.margin
+  claim if @sheet != before
+      and (old @hinted == :swap(one, other) or old @hinted == :swap(other, one)) {
+    @vouched_rows == @sheet.lines.size
+  }
 
   @make_move(:nothing, sheet => sheet.swap(one, other))
 }
@@ -207,14 +224,21 @@ pub fn Game.sweep(edit self, from: Size, to: Size) {
 
 pub fn Game.choose(edit self, letter: Letter) {
   // A hinted letter ends up just where the hint said, and its own old rows are never in the way.
-  claim if old @hinted is some(hinted) and hinted.letter == letter {
+  claim if old @hinted is some(:place(hinted)) and hinted.letter == letter {
     @sheet.margin.span_of(letter) == hinted.span
       or @notice is some(:refused(:cut_in_two(_) | :out_of_gold))
   }
 
+  // The hint then vouches for its rows and those above, and for none below.
+  claim if old @hinted is some(:place(hinted))
+      and hinted.letter == letter
+      and @sheet != old @sheet {
+    @vouched_rows == hinted.span.bottom + 1
+  }
+
   claim if old @selection is :margin(marked) {
     letters = old @sheet.margin.letters
-    kept = if old @hinted?.letter == letter { without_letter(letters, letter) } else { letters }
+    kept = if (old self).is_hinted(letter) { without_letter(letters, letter) } else { letters }
     is_outcome(old @sheet, letter, with_letter(kept, letter, marked), self)
   }
 
@@ -240,7 +264,7 @@ pub fn Game.choose(edit self, letter: Letter) {
     }
   }
 
-  if @hinted?.letter == letter {
+  if @is_hinted(letter) {
     return @make_move(:margin(span), sheet => sheet.resize(letter, span))
   }
 
@@ -250,6 +274,10 @@ pub fn Game.choose(edit self, letter: Letter) {
   if @notice is none and @selection is :margin(_) and @sheet.margin.span_of(letter) is some(whole) {
     @selection = :margin(whole)
   }
+}
+
+fn Game.is_hinted(self, letter: Letter) -> Bool {
+  @hinted is some(:place(initial)) and initial.letter == letter
 }
 
 pub fn Game.selected_initials(self) -> List<Initial> {
@@ -321,7 +349,7 @@ pub fn Game.ask_for_hint(edit self) {
     :swap(row, _) => :line(row)
   }
 
-  @hinted = if hint is :place(initial) { initial } else { none }
+  @hinted = hint
   @notice = :hint(hint)
 }
 
@@ -349,9 +377,11 @@ pub fn Game.can_undo(self) -> Bool {
 
 pub fn Game.undo(edit self) {
   claim @sheet == (old self).previous_sheet()
+  claim @vouched_rows == 0
 
   puzzle = copy @sheet.puzzle
   @unmark()
+  @vouched_rows = 0
   @history.undo(edit @sheet)
 
   // A history keeps its steps private, so no claim can say that they're all of this page.
@@ -381,8 +411,13 @@ fn Game.move_to(edit self, take sheet: Sheet, selection: Selection) {
     @previous_sheet() == old @sheet
   }
 
+  hint = copy @hinted
   @unmark()
-  if sheet != @sheet { @history.record(replace(edit @sheet, sheet)) }
+  if sheet != @sheet {
+    @vouched_rows = hint?.rows_vouched_for(@sheet, sheet) else 0
+    @history.record(replace(edit @sheet, sheet))
+  }
+
   @select(selection)
 }
 

@@ -37,6 +37,18 @@ pub fn next_hint(sheet: Sheet) -> Hint? {
   :swap(from, try misplaced.first_where(row => goal.suits(sheet.lines[from].ending, row)))
 }
 
+// How many rows from the top are known to have the right initials, if this move did as the hint
+// said. Hints place the initials from the top down, and only then swap lines.
+pub fn Hint.rows_vouched_for(self, before: Sheet, after: Sheet) -> Size {
+  match self {
+    :place(it) if after.margin.span_of(it.letter) == it.span => it.span.bottom + 1
+    :swap(one, other)
+      if after.margin == before.margin and after.lines[one] == before.lines[other] =>
+        after.lines.size
+    else => 0
+  }
+}
+
 fn Goal.of(answer: Answer, sheet: Sheet) -> Goal {
   var goal = Goal { initials: [], letter_of: Map() }
   for (group, span) in answer.placed() {

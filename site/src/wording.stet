@@ -10,7 +10,7 @@ pub fn status(game: Game) -> Text {
   match game.selection {
     :line(row) => "Choose the line that {game.sheet.lines[row].ending} should change places with."
     :margin(span) if game.selected_initials().is_empty() => invite(span)
-    else => progress(game.sheet)
+    else => progress(game.sheet, game.vouched_rows)
   }
 }
 
@@ -45,18 +45,20 @@ fn advise(hint: Hint, sheet: Sheet) -> Text {
   }
 }
 
-fn progress(sheet: Sheet) -> Text {
+fn progress(sheet: Sheet, vouched_rows: Size) -> Text {
   if sheet.is_won() { return "Every line makes a word. The page is finished!" }
 
   for row in 0..sheet.lines.size {
     if word_at(sheet, row) is some(word) and not sheet.reads(row) {
       remedy = if sheet.lines[row].is_inked {
-        "That line is inked, so"
+        "That line is inked, so change its initial."
+      } else if row < vouched_rows {
+        "Swap that line."
       } else {
-        "Swap that line, or"
+        "Swap that line, or change its initial."
       }
 
-      return "{word} isn't in the word list. {remedy} change its initial."
+      return "{word} isn't in the word list. {remedy}"
     }
   }
 
