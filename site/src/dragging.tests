@@ -1,6 +1,6 @@
 import random
 import test_tabs { BrowserTab, css, wait }
-import ./app { endings, initials, is_gilded, open_page, paint, status }
+import ./app { endings, initials, is_gilded, open_page, paint, status, swap }
 
 with test_tabs
 
@@ -164,4 +164,14 @@ test "a press that stays in its row does just what Enter does, however it's made
     typed.press_in(css("#{button}-{row}"), "enter")
     expect status(pressed) == status(typed) and endings(pressed) == endings(typed)
   }
+}
+
+test "Undo calls off a drag that's held, so it can't move a line that wasn't picked up" {
+  tab = open_page("3")
+  swap(tab, "REAM", "UILT")
+  hold_over(tab, line(2), line(6))
+  tab.press("ctrl+z")
+  tab.pointer_up()
+  expect endings(tab) == "UILL REAM UEST RAGON UILT AWN"
+  expect tab.count(css(".held, [aria-pressed=true]")) == 0 and tab.is_disabled("Undo")
 }
