@@ -175,3 +175,67 @@ test "Undo calls off a drag that's held, so it can't move a line that wasn't pic
   expect endings(tab) == "UILL REAM UEST RAGON UILT AWN"
   expect tab.count(css(".held, [aria-pressed=true]")) == 0 and tab.is_disabled("Undo")
 }
+
+// How far a press has got when the page changes, and where it's let go.
+type Hold = pressed_and_let_go | pressed_and_dragged | carried_away | carried_back
+
+type Interruption = undo | letter | scrape | there_and_back | other_tab
+
+fn interrupt(tab: BrowserTab, other: BrowserTab, interruption: Interruption) {
+  match interruption {
+    :undo => tab.press("ctrl+z")
+    :letter => tab.press("x")
+    :scrape => tab.press("backspace")
+    :there_and_back => for key in ["x", "ctrl+z"] { tab.press(key) }
+    :other_tab => for row in [0, 5] { other.press_in(css("#line-{row}"), "enter") }
+  }
+}
+
+fn move_to(tab: BrowserTab, pointer: Pointer, target: Str) {
+  match pointer {
+    :mouse => tab.point_at(target, 14.0, 20.0)
+    :finger => tab.finger_move(target, 14.0, 20.0)
+  }
+}
+
+fn state(tab: BrowserTab) -> List<Text> {
+  picked = tab.count(css(".held, [aria-pressed=true]"))
+  [endings(tab), initials(tab), status(tab), "{picked} picked, {tab.is_enabled("Undo")}"]
+}
+
+test "whatever changes the page after a press, letting go does nothing, and the next drag works" {
+  set_time_limit(120s)
+  (pointer, column) = (each(Pointer.mouse, Pointer.finger), each("line", "margin"))
+  (from, to) = (css("#{column}-1"), css("#{column}-4"))
+  (tab, other) = (open_on_phone("3"), test_tabs.open_tab("/?page=3", browser: "phone"))
+  for interruption in Interruption.all {
+    for hold in Hold.all {
+      if tab.is_enabled("Start over") { tab.click("Start over") }
+      paint(tab, "Q", 1, 2)
+      match pointer {
+        :mouse => {
+          tab.point_at(from, 14.0, 20.0)
+          tab.pointer_down()
+        }
+        :finger => tab.finger_down(from, 14.0, 20.0)
+      }
+
+      if hold is :carried_away | :carried_back {
+        wait(400ms)
+        move_to(tab, pointer, to)
+      }
+
+      interrupt(tab, other, interruption)
+      changed = state(tab)
+      expect tab.count(css(".held")) == 0
+      if hold is :pressed_and_dragged { move_to(tab, pointer, to) }
+      if hold is :carried_back { move_to(tab, pointer, from) }
+      if pointer is :mouse { tab.pointer_up() } else { tab.finger_up() }
+      expect state(tab) == changed
+    }
+  }
+
+  lines = tab.texts(css(".ending"))
+  drag(tab, line(1), line(2))
+  expect tab.texts(css(".ending"))[..2] == [lines[1], lines[0]]
+}
