@@ -391,7 +391,6 @@ pub fn Game.undo(edit self) {
 
 // A move that's refused keeps the selection, so that the player can try something else there.
 fn Game.make_move(edit self, selection: Selection, move: fn(edit Sheet) fails Refusal) {
-  // A drag can end after a typed letter has won the page.
   if @sheet.is_won() { return }
 
   var sheet = @sheet

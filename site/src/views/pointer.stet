@@ -2,11 +2,12 @@ import browser
 import page
 import extra/sortable/dragging
 import ../drag { Drag, Handle }
+import ../sheet { Sheet }
 
 // Follows a drag over the element `.rows`. `on.drop` isn't sent for a drag that's called off.
-pub helper row_pointer(rows: Size, on.drop: Drag) {
+pub helper row_pointer(sheet: Sheet, on.drop: Drag) {
   pub var drag: Drag? = none
-  var has_just_dropped = false
+  var is_press_spent = false
 
   live gesture = dragging.drag<Handle>(
     on.lift: lift(value),
@@ -17,19 +18,19 @@ pub helper row_pointer(rows: Size, on.drop: Drag) {
 
   // A finger drags at once from a grip. Elsewhere it has to rest first, so that it can scroll.
   pub fn press(handle: Handle, event: PointerEvent, is_on_grip: Bool) {
-    @has_just_dropped = false
+    @is_press_spent = false
     @gesture.begin(handle, event.handle, on_handle: is_on_grip)
   }
 
-  // A finger that has hardly moved clicks as well as dropping, even if it was captured. A click
-  // that a key made has a count of 0.
-  pub fn is_echo_of_drop(click: PointerEvent) -> Bool {
-    replace(edit @has_just_dropped, false) and click.click_count > 0
+  // A finger that has hardly moved clicks as well as dropping, even if it was captured, and so may
+  // a press that was called off. A click that a key made has a count of 0.
+  pub fn is_echo(click: PointerEvent) -> Bool {
+    click.click_count > 0 and replace(edit @is_press_spent, false)
   }
 
   fn drop() {
     ended = @drag.take() else return
-    @has_just_dropped = true
+    @is_press_spent = true
     on.drop(ended)
   }
 
@@ -41,7 +42,7 @@ pub helper row_pointer(rows: Size, on.drop: Drag) {
   fn follow() {
     box = page.rect(".rows") else return
     depth = (@gesture.pointer.y - box.y) / box.height
-    if edit @drag is some(drag) { drag.move_to(depth, rows) }
+    if edit @drag is some(drag) { drag.move_to(depth, sheet.lines.size) }
   }
 
   task keep_up {
@@ -60,11 +61,24 @@ pub helper row_pointer(rows: Size, on.drop: Drag) {
     }
   }
 
-  task call_off {
+  fn call_off() {
+    @drag = none
+    @is_press_spent = true
+    @gesture.stop()
+  }
+
+  task hear_escape {
     run while @gesture.is_lifted
 
     await Window.wait_for_key("Escape")
-    @drag = none
-    @gesture.stop()
+    call_off()
+  }
+
+  // A handle is just a row, which may now hold something else. That goes for a press that hasn't
+  // lifted anything yet too.
+  task watch_sheet {
+    restart on sheet
+
+    if @gesture.is_pressed { call_off() }
   }
 }

@@ -12,7 +12,7 @@ pub view Rows(edit game: Game, shows_gloss: Bool) {
   // The rows of the latest swap that was made by taps, whose lines slide past each other.
   var exchanged: Span? = none
 
-  live pointer = row_pointer(@game.sheet.lines.size, on.drop: drop(value))
+  live pointer = row_pointer(@game.sheet, on.drop: drop(value))
   live marked = marked_rows(@game, @pointer.drag)
   live is_won = @game.sheet.is_won()
 
@@ -48,7 +48,7 @@ pub view Rows(edit game: Game, shows_gloss: Bool) {
             aria-pressed={@marked is some(span) and span.has(row)}
             disabled={@is_won}
             on.pointerdown={if not @is_won { @pointer.press(:margin(row), event, true) }}
-            on.click={if not @pointer.is_echo_of_drop(event) { @game.tap_margin(row) }}
+            on.click={if not @pointer.is_echo(event) { @game.tap_margin(row) }}
             on.keydown={move_focus(event, "margin", row, @game.sheet.lines.size)}
           ></button>
           <button
@@ -64,7 +64,7 @@ pub view Rows(edit game: Game, shows_gloss: Bool) {
               if line.is_inked or @is_won { return }
               @pointer.press(:line(row), event, event.x > grip_start * event.width)
             }
-            on.click={if line.is_inked or not @pointer.is_echo_of_drop(event) { tap_line(row) }}
+            on.click={if line.is_inked or not @pointer.is_echo(event) { tap_line(row) }}
             on.keydown={move_focus(event, "line", row, @game.sheet.lines.size)}
           >
             <Slip key={line.ending} sheet={@game.sheet} row={row} shows_gloss={shows_gloss}/>
