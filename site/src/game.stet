@@ -238,7 +238,8 @@ pub fn Game.choose(edit self, letter: Letter) {
 
   claim if old @selection is :margin(marked) {
     letters = old @sheet.margin.letters
-    kept = if (old self).is_hinted(letter) { without_letter(letters, letter) } else { letters }
+    was_hinted = old @hinted is some(:place(hinted)) and hinted.letter == letter
+    kept = if was_hinted { without_letter(letters, letter) } else { letters }
     is_outcome(old @sheet, letter, with_letter(kept, letter, marked), self)
   }
 
@@ -264,7 +265,7 @@ pub fn Game.choose(edit self, letter: Letter) {
     }
   }
 
-  if @is_hinted(letter) {
+  if @hinted is some(:place(initial)) and initial.letter == letter {
     return @make_move(:margin(span), sheet => sheet.resize(letter, span))
   }
 
@@ -274,10 +275,6 @@ pub fn Game.choose(edit self, letter: Letter) {
   if @notice is none and @selection is :margin(_) and @sheet.margin.span_of(letter) is some(whole) {
     @selection = :margin(whole)
   }
-}
-
-fn Game.is_hinted(self, letter: Letter) -> Bool {
-  @hinted is some(:place(initial)) and initial.letter == letter
 }
 
 pub fn Game.selected_initials(self) -> List<Initial> {
