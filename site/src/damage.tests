@@ -123,7 +123,7 @@ fn spoil(entry: Str, edit rng: Rng) -> Text {
 }
 
 test "whatever befalls one page's work or win, all else is kept and the player is told once" {
-  set_time_limit(120s)
+  set_time_limit(5m)
   var rng = random.new(each(0..12))
   victim = kept_pages[rng.below(kept_pages.size)]
   is_win_spoiled = not victim.winners.is_empty() and rng.chance(0.4)

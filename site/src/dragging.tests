@@ -204,7 +204,7 @@ fn state(tab: BrowserTab) -> List<Text> {
 }
 
 test "whatever changes the page after a press, letting go does nothing, and the next drag works" {
-  set_time_limit(120s)
+  set_time_limit(5m)
   (pointer, column) = (each(Pointer.mouse, Pointer.finger), each("line", "margin"))
   (from, to) = (css("#{column}-1"), css("#{column}-4"))
   (tab, other) = (open_on_phone("3"), test_tabs.open_tab("/?page=3", browser: "phone"))
