@@ -19,7 +19,6 @@ const config = site.Config { base: "./" }
 
 type Dialog = contents | help
 
-var shows_gloss = false
 var open_dialog: Dialog? = none
 
 view Page() {
@@ -38,6 +37,7 @@ view Scriptorium(open: Folio) {
   var seen = @shelved  // What was on the shelf when this tab last looked.
   var game = Game(@shelved)
   var is_stand_in = false  // Whether a broken address led here, and no move has been made since.
+  var shows_gloss = false
   var listener = shortcuts.Listener()
 
   task settle_address {
@@ -51,6 +51,10 @@ view Scriptorium(open: Folio) {
   task keep_in_step {
     restart on @game.sheet, @shelved
 
+    fall_in_step()
+  }
+
+  fn fall_in_step() {
     if @game.sheet != @seen {
       shelf.keep(open, @seen, @game.sheet)
       @is_stand_in = false
@@ -62,8 +66,24 @@ view Scriptorium(open: Folio) {
     if @game.sheet != @shelved { @game = Game(@shelved) }
   }
 
+  fn perform(command: keys.Action) {
+    if command == :hint {
+      // Saving the hint would catch this tab up, and so take away a hint for a sheet that's gone.
+      shelf.read_again()
+      fall_in_step()
+      if @game.is_hint_new() { shelf.count_help(open, :hint) }
+    }
+
+    command.perform(edit @game)
+  }
+
+  fn toggle_gloss() {
+    @shows_gloss = not @shows_gloss
+    if @shows_gloss { shelf.count_help(open, :gloss) }
+  }
+
   fn press(key: KeyEvent) {
-    if @listener.press(key, keys.commands) is some(command) { return command.perform(edit @game) }
+    if @listener.press(key, keys.commands) is some(command) { return perform(command) }
     if key.ctrl or key.meta or key.alt { return }
     if Letter.read(key.key) is some(letter) { @game.choose(letter) }
   }
@@ -94,7 +114,7 @@ view Scriptorium(open: Folio) {
       } else {
         <Alphabet game={edit @game}/>
       }
-      <Tools game={edit @game} shows_gloss={edit @shows_gloss}/>
+      <Tools game={edit @game} shows_gloss={@shows_gloss} on.hint={perform(:hint)} on.gloss={toggle_gloss()}/>
     </div>
   </main>
 }

@@ -333,6 +333,9 @@ pub fn Game.scrape(edit self) {
   })
 }
 
+// Whether asking for a hint now would give a new one, and not repeat one that still lasts.
+pub fn Game.is_hint_new(self) -> Bool { @hinted is none and not @sheet.is_won() }
+
 // A hint selects what it's about, and leaves the move to the player.
 pub fn Game.ask_for_hint(edit self) {
   claim identical(@sheet, old @sheet)

@@ -4,21 +4,26 @@ import ./folio { Folio }
 import ./letters { Letter }
 import ./lexicon
 import ./puzzle { Puzzle }
+import ./record { Aid, Record }
 import ./replay { replay }
-import ./salvage { names, scraps }
+import ./salvage { lists, names, objects }
 import ./sheet { Sheet }
 
 data Row is Json { ending: Text, letter: Letter? = none }
 
-// Both maps are keyed by a page's id. A page stays in `winning_initials` even if it's begun again.
+// The maps are keyed by a page's id. A page stays in `winning_initials` even if it's begun again.
 pub type Progress {
   work: Map<Text, List<Row>> = Map(),
+  records: Map<Text, Record> = Map(),
+  // This comes last, since `salvage` takes any list of letters after its name for a win.
   winning_initials: Map<Text, List<Letter>> = Map(),
 }
 
 pub Progress is Json { null_is_none = false }
 
-const field_names: List<Text> = ["ending", "letter", "work", "winning_initials"]
+const field_names: List<Text> = [
+  "ending", "letter", "page", "hints", "had_gloss", "work", "records", "winning_initials",
+]
 
 pub fn Progress.new() -> Progress { Progress {} }
 
@@ -66,6 +71,25 @@ pub fn Progress.record(edit self, page: Folio, seen: Sheet, sheet: Sheet) {
     @winning_initials[page.id()] = sheet.margin.initials().map(it => it.letter)
   }
 }
+
+// Help counts until the page is first won.
+pub fn Progress.count_help(edit self, page: Folio, aid: Aid) {
+  if @has_won(page) { return }
+
+  var record = @record_of(page)
+  match aid {
+    :hint => record.hints += 1
+    :gloss => record.had_gloss = true
+  }
+
+  @records[page.id()] = record
+}
+
+fn Progress.record_of(self, page: Folio) -> Record {
+  @records.get(page.id()) else Record { page: page.id(), hints: 0, had_gloss: false }
+}
+
+pub fn Progress.has_won(self, page: Folio) -> Bool { @winning_initials.has(page.id()) }
 
 spec fn describes(rows: [Row], sheet: Sheet) -> Bool {
   sheet.lines.all_distinct(line => line.ending)
@@ -133,20 +157,25 @@ pub fn read_intact(text: Str, puzzles: Puzzles) -> Progress? {
 // page keeps the one that suits it.
 pub fn salvage(text: Str, puzzles: Puzzles) -> Progress {
   var progress = Progress()
-  for scrap in scraps(text) {
+  for scrap in lists(text) {
     page = Folio.read(scrap.id) else continue
-    rows = json.try_decode<List<Row>>(scrap.list) else continue
+    rows = json.try_decode<List<Row>>(scrap.value) else continue
     if not progress.work.has(scrap.id) or set_out(rows, page.entry().puzzle) is not none {
       progress.work[scrap.id] = rows
     }
   }
 
-  for scrap in scraps(text.cut_text(`"winning_initials"`).1 else text) {
+  for scrap in lists(text.cut_text(`"winning_initials"`).1 else text) {
     page = Folio.read(scrap.id) else continue
-    letters = json.try_decode<List<Letter>>(scrap.list) else continue
+    letters = json.try_decode<List<Letter>>(scrap.value) else continue
     if not progress.winning_initials.has(scrap.id) or could_win(letters, page.entry().puzzle) {
       progress.winning_initials[scrap.id] = letters
     }
+  }
+
+  for scrap in objects(text) {
+    record = json.try_decode<Record>(scrap.value) else continue
+    if record.page == scrap.id { progress.records[scrap.id] = record }
   }
 
   progress.sound_part(puzzles)
@@ -178,6 +207,9 @@ pub fn Progress.sound_part(self, puzzles: Puzzles) -> Progress {
     (id, rows) => is_page_id(id) and not rows.is_empty() and may_fit(rows, puzzles.get(id))
   )
   sound.winning_initials.retain((id, letters) => is_page_id(id) and not letters.is_empty())
+  sound.records.retain(
+    (id, record) => is_page_id(id) and record.page == id and not record.is_unaided()
+  )
   sound
 }
 

@@ -4,6 +4,7 @@ import storage
 import ./folio { Folio, Length }
 import ./progress { Progress, Puzzles }
 import ./puzzle { Puzzle }
+import ./record { Aid }
 import ./sheet { Sheet }
 
 const storage_key = "one-golden-initial"
@@ -42,13 +43,20 @@ pub fn name_open_page() -> Bool {
 // From now on, saved work that doesn't fit this page counts as damage.
 pub fn check_against(page: Folio, puzzle: Puzzle) { @puzzles[page.id()] = puzzle }
 
-pub fn keep(page: Folio, seen: Sheet, sheet: Sheet) {
-  // A frozen tab misses writes, and mustn't save over them.
+pub fn keep(page: Folio, seen: Sheet, sheet: Sheet) { change(it => it.record(page, seen, sheet)) }
+
+pub fn count_help(page: Folio, aid: Aid) { change(it => it.count_help(page, aid)) }
+
+// A frozen tab misses writes, and mustn't save over them.
+pub fn read_again() {
   @saved.read_again()
   @raw.read_again()
+}
 
+fn change(make_change: fn(edit Progress)) {
+  read_again()
   var next = if @is_damaged { @so_far.sound_part(@puzzles) } else { copy @so_far }
-  next.record(page, seen, sheet)
+  make_change(edit next)
   if next != @so_far { @saved.set(next) }
 }
 

@@ -39,7 +39,7 @@ pub view Alphabet(edit game: Game) {
   </div>
 }
 
-pub view Tools(edit game: Game, edit shows_gloss: Bool) {
+pub view Tools(edit game: Game, shows_gloss: Bool, on.hint, on.gloss) {
   <div class="tools">
     <button disabled={not @game.can_undo()} on.click={@game.undo()}>
       <Icon name={icons.undo_2}/>"Undo"
@@ -47,13 +47,13 @@ pub view Tools(edit game: Game, edit shows_gloss: Bool) {
     <button disabled={@game.is_untouched()} on.click={@game.start_over()}>
       <Icon name={icons.rotate_ccw}/>"Start over"
     </button>
-    <button disabled={@game.sheet.is_won()} on.click={@game.ask_for_hint()}>
+    <button disabled={@game.sheet.is_won()} on.click={on.hint()}>
       <Icon name={icons.lightbulb}/>"Hint"
     </button>
     <button
-      aria-pressed={@shows_gloss}
+      aria-pressed={shows_gloss}
       title="Show the letters that each ending takes"
-      on.click={@shows_gloss = not @shows_gloss}
+      on.click={on.gloss()}
     >
       <Icon name={icons.glasses}/>"Gloss"
     </button>
