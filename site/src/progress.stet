@@ -1,5 +1,6 @@
 // What the browser remembers between visits.
 import json { Json }
+import time
 import ./folio { Folio }
 import ./letters { Letter }
 import ./lexicon
@@ -22,13 +23,13 @@ pub type Progress {
 pub Progress is Json { null_is_none = false }
 
 const field_names: List<Text> = [
-  "ending", "letter", "page", "hints", "had_gloss", "work", "records", "winning_initials",
+  "ending", "letter", "page", "hints", "had_gloss", "won_on", "work", "records", "winning_initials",
 ]
 
 pub fn Progress.new() -> Progress { Progress {} }
 
 // Saves a sheet in place of `seen`, unless another tab has changed the page since then.
-pub fn Progress.record(edit self, page: Folio, seen: Sheet, sheet: Sheet) {
+pub fn Progress.record(edit self, page: Folio, seen: Sheet, sheet: Sheet, today: time.Date) {
   // Work is never replaced by a tab that hasn't seen it.
   spec is_current = (old self).resume(page, seen.puzzle) == seen
   claim if not is_current { identical(self, old self) }
@@ -68,6 +69,10 @@ pub fn Progress.record(edit self, page: Folio, seen: Sheet, sheet: Sheet) {
   }
 
   if sheet.is_won() {
+    if not @has_won(page) {
+      @records[page.id()] = Record { ..@record_of(page), won_on: today }
+    }
+
     @winning_initials[page.id()] = sheet.margin.initials().map(it => it.letter)
   }
 }
@@ -89,7 +94,20 @@ fn Progress.record_of(self, page: Folio) -> Record {
   @records.get(page.id()) else Record { page: page.id(), hints: 0, had_gloss: false }
 }
 
-pub fn Progress.has_won(self, page: Folio) -> Bool { @winning_initials.has(page.id()) }
+// Damage may have taken a page's initials or its result, and either is enough.
+pub fn Progress.has_won(self, page: Folio) -> Bool {
+  @winning_initials.has(page.id()) or @result_of(page) is not none
+}
+
+// A page that was won before results were kept has none.
+pub fn Progress.result_of(self, page: Folio) -> Record? {
+  record = try @records.get(page.id())
+  if record.won_on is none { none } else { record }
+}
+
+pub fn Progress.has_seal(self, page: Folio) -> Bool {
+  @result_of(page) is some(record) and record.is_unaided()
+}
 
 spec fn describes(rows: [Row], sheet: Sheet) -> Bool {
   sheet.lines.all_distinct(line => line.ending)
@@ -135,7 +153,7 @@ pub fn Progress.pages_under_way(self) -> List<Folio> {
 }
 
 pub fn Progress.unfinished_pages(self) -> List<Folio> {
-  folio.bound_pages().filter(page => @initials_of(page).is_empty())
+  folio.bound_pages().filter(page => not @has_won(page))
 }
 
 // Some pages' puzzles, by id. Composing a page takes a moment, so the work on any other page is
@@ -208,9 +226,16 @@ pub fn Progress.sound_part(self, puzzles: Puzzles) -> Progress {
   )
   sound.winning_initials.retain((id, letters) => is_page_id(id) and not letters.is_empty())
   sound.records.retain(
-    (id, record) => is_page_id(id) and record.page == id and not record.is_unaided()
+    (id, record) => is_page_id(id)
+      and record.page == id
+      and is_believable(record, sound.winning_initials.has(id))
   )
   sound
+}
+
+// The game only keeps a record with no win in it for help on a page that's still to be won.
+fn is_believable(record: Record, has_initials: Bool) -> Bool {
+  record.won_on is not none or not (record.is_unaided() or has_initials)
 }
 
 fn is_page_id(id: Str) -> Bool { Folio.read(id) is some(page) and page.id() == id }

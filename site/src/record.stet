@@ -1,11 +1,13 @@
-// The help that a page has had.
+// The help that a page has had. Its first win fixes that as its result.
 import json { Json }
+import time
 
 pub type Aid = hint | gloss
 
 // A record names its own page, so that damage to its id can't pass it off as another page's. Its
-// help has no defaults, so that damage can't pass it off as unaided.
-pub data Record { page: Text, hints: Size, had_gloss: Bool }
+// help has no defaults, so that damage can't pass it off as unaided. `won_on` is the player's local
+// date at the first win.
+pub data Record { page: Text, hints: Size, had_gloss: Bool, won_on: time.Date? = none }
 
 pub Record is Json { null_is_none = false }
 

@@ -1,12 +1,24 @@
-// Help, as the player gets it.
+// Help and results, as the player gets them.
 import test_tabs { BrowserTab, css, open_tab }
-import ./app { initials, open_page, paint, status }
+import ./app { initials, open_page, paint, status, swap, tap_line }
+import ./visits { win }
 
 with test_tabs
 
 const storage_key = "one-golden-initial"
 
 fn saved(tab: BrowserTab) -> Text { tab.stored(:local, storage_key) else "" }
+
+pub fn verdict(tab: BrowserTab) -> Text { tab.texts(css(".result")).join("") }
+
+pub fn has_seal(tab: BrowserTab) -> Bool { tab.count(css(".colophon .seal")) == 1 }
+
+fn is_listed_with_seal(tab: BrowserTab, id: Str) -> Bool {
+  tab.click("Contents")
+  is_sealed = tab.count(css("a[href='?page={id}'] .seal")) == 1
+  tab.click("Close")
+  is_sealed
+}
 
 fn turn_to(tab: BrowserTab, title: Str) {
   tab.click("Contents")
@@ -77,4 +89,110 @@ test "help is given while storage is full, and is saved by the first move once t
   tab.set_storage_full(false)
   tab.click("Q")
   expect saved(tab).contains(`"hints":1,"had_gloss":true`)
+}
+
+test "an unaided win earns a seal, and playing again with help doesn't change it" {
+  tab = open_page("1")
+  tab.click("B")
+  expect verdict(tab) == "Unaided" and has_seal(tab) and is_listed_with_seal(tab, "1")
+  tab.click("Start over")
+  expect is_listed_with_seal(tab, "1") and not is_listed_with_seal(tab, "2")
+  tab.click("Hint")
+  tab.click("B")
+  expect verdict(tab) == "Unaided" and has_seal(tab)
+}
+
+test "hints are counted through Start over and a reload" {
+  tab = open_page("3")
+  tab.click("Hint")
+  tab.click("Hint")
+  tab.click("Q")
+  tab.click("Start over")
+  tab.reload()
+  for letter in ["Q", "D"] {
+    tab.click("Hint")
+    tab.click(letter)
+  }
+
+  tab.click("Hint")
+  tap_line(tab, "UILT")
+  expect verdict(tab) == "With 4 hints" and not has_seal(tab) and not is_listed_with_seal(tab, "3")
+}
+
+test "the gloss is remembered though it's been turned off, and only on its own page" {
+  tab = open_page("1")
+  tab.click("Gloss")
+  tab.click("Gloss")
+  tab.reload()
+  tab.click("Hint")
+  tab.click("B")
+  expect verdict(tab) == "With 1 hint and the gloss"
+  tab.click("Gloss")
+  tab.click("Turn the page")
+  expect tab.attribute("Gloss", "aria-pressed") == "false"
+  swap(tab, "ROOM", "IELD")
+  paint(tab, "W", 1, 2)
+  paint(tab, "B", 3, 6)
+  expect verdict(tab) == "Unaided"
+}
+
+test "winning again without help doesn't earn a seal" {
+  tab = open_page("1")
+  tab.click("Gloss")
+  tab.click("B")
+  expect verdict(tab) == "With the gloss"
+  tab.click(each("Undo", "Start over"))
+  tab.reload()
+  tab.click("G")
+  expect verdict(tab) == "With the gloss" and not has_seal(tab)
+}
+
+test "a hint in one tab counts toward a win in another" {
+  (one, other) = (open_page("1"), open_page("1"))
+  one.click("Hint")
+  other.click("B")
+  expect verdict(one) == "With 1 hint" and verdict(other) == "With 1 hint"
+}
+
+test "a tab that slept through another's help or win takes neither back" {
+  elsewhere = open_tab("/?page=1", browser: "elsewhere")
+  elsewhere.click("Hint")
+  if each(false, true) {
+    for button in ["B", "Start over"] { elsewhere.click(button) }
+  }
+
+  tab = open_page("1")
+  tab.store(:local, storage_key, saved(elsewhere), is_heard: false)
+  tab.click("G")
+  expect verdict(tab) == "With 1 hint"
+}
+
+test "a winning move that's dropped, because the tab had missed a move, fixes no result" {
+  elsewhere = open_tab("/?page=1", browser: "elsewhere")
+  elsewhere.click("T")
+  tab = open_page("1")
+  tab.store(:local, storage_key, saved(elsewhere), is_heard: false)
+  tab.click("B")
+  expect initials(tab) == "TTT"
+  win(tab)
+  expect verdict(tab) == "With 2 hints"
+}
+
+test "a win from before there were results only says that it's finished, however it's won again" {
+  tab = test_tabs.open_blank_tab()
+  tab.store(:local, storage_key, `{"work":{},"winning_initials":{"1":["b"],"2027-02-28":["b"]}}`)
+  tab.visit("/?page=1")
+  if each(false, true) { tab.click("Hint") }
+  tab.click("B")
+  expect verdict(tab) == "Finished" and not has_seal(tab) and not is_listed_with_seal(tab, "1")
+  expect tab.count(css(".warning")) == 0
+}
+
+test "work that was begun before help was counted starts with none" {
+  tab = test_tabs.open_blank_tab()
+  rows = `{"ending":"LOW"},{"ending":"RAIN"},{"ending":"RAVE"}`
+  tab.store(:local, storage_key, `{"work":{"1":[` + rows + `]},"winning_initials":{}}`)
+  tab.visit("/?page=1")
+  tab.click("B")
+  expect tab.texts(css(".aside")) == ["blow", "brain", "brave"] and verdict(tab) == "Unaided"
 }

@@ -6,6 +6,7 @@ import ./progress { Progress, Puzzles }
 import ./puzzle { Puzzle }
 import ./record { Aid }
 import ./sheet { Sheet }
+import ./today
 
 const storage_key = "one-golden-initial"
 
@@ -43,7 +44,9 @@ pub fn name_open_page() -> Bool {
 // From now on, saved work that doesn't fit this page counts as damage.
 pub fn check_against(page: Folio, puzzle: Puzzle) { @puzzles[page.id()] = puzzle }
 
-pub fn keep(page: Folio, seen: Sheet, sheet: Sheet) { change(it => it.record(page, seen, sheet)) }
+pub fn keep(page: Folio, seen: Sheet, sheet: Sheet) {
+  change(it => it.record(page, seen, sheet, today.read()))
+}
 
 pub fn count_help(page: Folio, aid: Aid) { change(it => it.count_help(page, aid)) }
 

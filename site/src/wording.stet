@@ -1,6 +1,7 @@
 // What the page says to the player.
 import ./game { Game, Notice }
 import ./hints { Hint }
+import ./record { Record }
 import ./sheet { Sheet }
 import ./span { Span }
 
@@ -84,4 +85,15 @@ pub fn word_at(sheet: Sheet, row: Size) -> Text? {
 pub fn gold(sheet: Sheet) -> Text {
   if sheet.gold_left() == 0 { return "No gold left" }
   "{sheet.gold_left().with_noun("leaf", "leaves")} of gold left"
+}
+
+pub fn verdict(won: Record?) -> Text {
+  record = won else return "Finished"
+  hints = record.hints.with_noun("hint", "hints")
+  match (record.hints, record.had_gloss) {
+    (0, false) => "Unaided"
+    (0, true) => "With the gloss"
+    (_, false) => "With {hints}"
+    (_, true) => "With {hints} and the gloss"
+  }
 }

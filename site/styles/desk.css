@@ -49,7 +49,11 @@
 .alphabet .scrape:disabled { opacity: 0.35 }
 
 .colophon { display: grid; gap: 1rem; place-content: center; justify-items: center; min-height: calc(11rem + 15px); text-align: center }
-.colophon .won { font-size: 2.5rem; animation: appear 1s }
+.colophon .won { font-size: 2.5rem }
+.honors { display: grid; gap: 0.6rem; justify-items: center; animation: appear 1s }
+.verdict { display: flex; align-items: center; gap: 0.5rem }
+.verdict .seal { font-size: 2.8rem }
+.result { color: var(--gold); font-size: 1.25rem; font-style: italic }
 
 .onward {
   padding: 0.6rem 1.6rem;
@@ -96,7 +100,10 @@
   .alphabet button { height: 2.1rem; font-size: 1.25rem }
   .alphabet .scrape { grid-column: auto; font-size: 1rem }
   .colophon { gap: 0.4rem; min-height: calc(6.3rem + 6px) }
-  .colophon .won { font-size: 1.5rem }
+  .colophon .won { font-size: 1.25rem }
+  .honors { display: flex; flex-wrap: wrap; align-items: center; justify-content: center; gap: 0 0.7rem }
+  .verdict .seal { font-size: 2rem }
+  .result { font-size: 1rem }
   .tools button { min-height: 2.1rem; font-size: 0.8rem }
 }
 

@@ -32,7 +32,8 @@ dialog.scroll::backdrop { background: #0b0e1acc }
 
 .pages a:hover { background: #e9bf4f33 }
 .pages a[aria-current] { color: var(--vermilion) }
-.loose span { flex: 1 }
+.pages .title, .loose span { flex: 1 }
+.pages .seal { font-size: 1.6rem }
 .loose button { padding-inline: 0.45rem; color: var(--ink); background: #fffaee }
 
 .example { display: flex; flex-wrap: wrap; align-items: center; gap: 0.6rem }

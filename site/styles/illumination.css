@@ -26,6 +26,11 @@
 
 .tile .versal { fill: url(#gold) }
 
+.seal { flex: none; width: 1em; height: 1em; rotate: -9deg; filter: drop-shadow(0 1px 1px #0007) }
+.seal .wax { fill: var(--vermilion); stroke: #7d1c10; stroke-width: 2 }
+.seal .stamp { fill: #8f2214; stroke: #dd6a52; stroke-width: 2.5 }
+.seal .device { fill: #d4543c; stroke: #64140a; stroke-width: 2 }
+
 /* First the ground is painted, then the leaf falls on the letter, and then it's burnished. */
 .gilded .ground, .gilded .tracery, .gilded .edging { animation: appear 0.6s backwards }
 .gilded .letter { animation: gild 0.8s 0.45s backwards }

@@ -2,9 +2,11 @@ import icons { Icon }
 import ../folio { Folio, Length }
 import ../sheet { Sheet }
 import ../shelf
+import ../wording
 import ./initials { Tile }
+import ./seal { Seal }
 
-// This takes the alphabet's place when the page is won, and offers the next thing to play.
+// This takes the alphabet's place when the page is won. It gives the result, and offers the next thing to play.
 pub view Colophon(open: Folio, sheet: Sheet) {
   live unfinished = shelf.so_far.unfinished_pages().filter(page => page != open)
   live next: Folio? = if open is :bound(_) and not @unfinished.is_empty() {
@@ -16,8 +18,14 @@ pub view Colophon(open: Folio, sheet: Sheet) {
   live length: Length = if open is :loose(same, _) { same } else { :middling }
 
   <div class="colophon">
-    <div class="won" aria-hidden="true">
-      for initial in sheet.margin.initials() { <Tile letter={initial.letter}/> }
+    <div class="honors">
+      <div class="won" aria-hidden="true">
+        for initial in sheet.margin.initials() { <Tile letter={initial.letter}/> }
+      </div>
+      <div class="verdict">
+        if shelf.so_far.has_seal(open) { <Seal/> }
+        <p class="result">{wording.verdict(shelf.so_far.result_of(open))}</p>
+      </div>
     </div>
     if open is :bound(_) and @unfinished.is_empty() {
       <p>"Here ends the book. You have illuminated every page."</p>

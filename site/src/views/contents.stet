@@ -5,6 +5,7 @@ import ../book
 import ../folio { Folio, Length }
 import ../shelf
 import ./initials { Tile }
+import ./seal { Seal }
 
 pub view Contents(on.close) {
   var today = locale.local_date(Clock.now())
@@ -60,7 +61,7 @@ pub view Contents(on.close) {
   </dialog.Dialog>
 }
 
-// A page that has been won shows the initials that won it.
+// A page that has been won shows the initials that won it, and any seal.
 view PageLink(page: Folio, title: Str, on.follow) {
   live initials = shelf.so_far.initials_of(page)
 
@@ -70,6 +71,7 @@ view PageLink(page: Folio, title: Str, on.follow) {
     on.click={on.follow()}
   >
     <span class="title">{title}</span>
+    if shelf.so_far.has_seal(page) { <Seal/> }
     if not @initials.is_empty() {
       <span
         class="won"
@@ -80,6 +82,8 @@ view PageLink(page: Folio, title: Str, on.follow) {
           <Tile letter={letter}/>
         }
       </span>
+    } else if shelf.so_far.has_won(page) {
+      <small>"finished"</small>
     } else if shelf.so_far.is_begun(page) {
       <small>"begun"</small>
     }
