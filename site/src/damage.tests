@@ -2,12 +2,13 @@
 import random { Rng }
 import test_tabs { BrowserTab, css }
 import ./app { initials, is_gilded, paint }
+import ./record { has_seal, verdict }
 
 with test_tabs
 
 const storage_key = "one-golden-initial"
 
-fn open_with(saved: Str, address: Str) -> BrowserTab {
+pub fn open_with(saved: Str, address: Str) -> BrowserTab {
   tab = test_tabs.open_blank_tab()
   tab.store(:local, storage_key, saved)
   tab.visit(address)
@@ -82,6 +83,19 @@ pub fn intact_text() -> Text {
   work = kept_pages.map(page => page.work_entry())
   wins = kept_pages.filter(page => not page.winners.is_empty()).map(page => page.win_entry())
   `{"work":{` + work.join(",") + `},"winning_initials":{` + wins.join(",") + "}}"
+}
+
+pub const record_entries: List<Text> = [
+  `"1":{"page":"1","hints":0,"had_gloss":false,"won_on":"2027-02-27"}`,
+  `"3":{"page":"3","hints":2,"had_gloss":false}`,
+  `"2027-01-08":{"page":"2027-01-08","hints":0,"had_gloss":true}`,
+  `"4":{"page":"4","hints":1,"had_gloss":true,"won_on":"2027-02-28"}`,
+]
+
+// The same, with help and results. The loose leaf was won before they were kept.
+pub fn text_with_records() -> Text {
+  records = `"records":{` + record_entries.join(",") + "},"
+  intact_text().replace(`"winning_initials"`, records + `"winning_initials"`)
 }
 
 fn expect_work(tab: BrowserTab, page: Kept) {
@@ -186,4 +200,33 @@ test "a move that leaves nothing to keep still replaces the damaged text" {
   tab.reload()
   expect initials(tab) == "......" and not tells_of_damage(tab)
   expect tab.stored(:local, "{storage_key}.unread") == saved
+}
+
+test "a result that can't be read is set aside, and leaves its page just finished for good" {
+  set_time_limit(120s)
+  var rng = random.new(each(0..6))
+  saved = text_with_records().replace(record_entries[0], spoil(record_entries[0], edit rng))
+  tab = open_with(saved, "/?page=1")
+  expect tells_of_damage(tab) and verdict(tab) == "Finished" and not has_seal(tab)
+  for button in ["Start over", "G"] { tab.click(button) }
+  expect not tells_of_damage(tab) and tab.stored(:local, "{storage_key}.unread") == saved
+  expect verdict(tab) == "Finished"
+  tab.visit("/?page=4")
+  expect verdict(tab) == "With 1 hint and the gloss" and not tells_of_damage(tab)
+}
+
+test "help that's saved over damaged text sets it aside, and adds to the help that could be read" {
+  saved = text_with_records().replace(`"had_gloss":true}`, `"had_gloss":7}`)
+  tab = open_with(saved, "/?page=3")
+  expect tells_of_damage(tab)
+  tab.click("Hint")
+  expect not tells_of_damage(tab) and tab.stored(:local, "{storage_key}.unread") == saved
+  expect tab.stored(:local, storage_key)?.contains(`"page":"3","hints":3,`) == true
+}
+
+test "a result outlasts damage to the initials that won it" {
+  tab = open_with(text_with_records().replace(`"1":["b"]`, `"1":7`), "/?page=1")
+  expect tells_of_damage(tab) and finished(tab) == "2 of 15 finished"
+  for button in ["Start over", "Hint", "B"] { tab.click(button) }
+  expect verdict(tab) == "Unaided" and has_seal(tab)
 }

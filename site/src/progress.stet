@@ -226,16 +226,9 @@ pub fn Progress.sound_part(self, puzzles: Puzzles) -> Progress {
   )
   sound.winning_initials.retain((id, letters) => is_page_id(id) and not letters.is_empty())
   sound.records.retain(
-    (id, record) => is_page_id(id)
-      and record.page == id
-      and is_believable(record, sound.winning_initials.has(id))
+    (id, record) => is_page_id(id) and record.page == id and not record.is_blank()
   )
   sound
-}
-
-// The game only keeps a record with no win in it for help on a page that's still to be won.
-fn is_believable(record: Record, has_initials: Bool) -> Bool {
-  record.won_on is not none or not (record.is_unaided() or has_initials)
 }
 
 fn is_page_id(id: Str) -> Bool { Folio.read(id) is some(page) and page.id() == id }

@@ -1,4 +1,4 @@
-import ./damage { intact_text, kept_pages }
+import ./damage { kept_pages, record_entries, text_with_records }
 import ./span { Span }
 
 const page = Folio.bound(2)
@@ -71,11 +71,11 @@ test "a page is under way from its first move until it's won, and again if that'
   expect progress.pages_under_way() == [leaf]
 }
 
-const intact = json.try_decode<Progress>(intact_text()) else panic("the sample is JSON")
+const intact = json.try_decode<Progress>(text_with_records()) else panic("the sample is JSON")
 
 // Reads the sample with one entry spoiled, as the shelf would. Every other entry has to be kept.
 fn expect_others_kept(entry: Str, spoiled: Str) {
-  text = intact_text().replace(entry, spoiled)
+  text = text_with_records().replace(entry, spoiled)
   found = read_intact(text, book_puzzles) else salvage(text, book_puzzles)
   for kept in kept_pages {
     expect kept.work_entry() == entry or found.work.get(kept.id) == intact.work.get(kept.id)
@@ -84,18 +84,23 @@ fn expect_others_kept(entry: Str, spoiled: Str) {
     }
   }
 
+  for other in record_entries.filter(it => it != entry) {
+    id = other.cut(':').0.replace(`"`, "")
+    expect found.records.get(id) == intact.records.get(id)
+  }
+
   // Once that's saved, there's nothing more to report.
   expect read_intact(json.encode(found), book_puzzles) == found
 }
 
 fn entries() -> List<Text> {
   wins = kept_pages.filter(kept => not kept.winners.is_empty())
-  kept_pages.map(kept => kept.work_entry()) + wins.map(kept => kept.win_entry())
+  kept_pages.map(kept => kept.work_entry()) + wins.map(kept => kept.win_entry()) + record_entries
 }
 
 test "losing or changing any one character of an entry costs no other" {
   set_time_limit(120s)
-  put = each("", `"`, "[", "]", "}", "1", "4")
+  put = each("", `"`, "[", "]", "\{", "}", "1", "4")
   for entry in entries() {
     for at in 0..entry.size {
       expect_others_kept(entry, entry[..at] + put + entry[at + 1..])
@@ -127,19 +132,44 @@ test "damage that's still JSON is noticed, and makes up no win" {
     `{"work":null}`,
     `{"winning_initials":{"4":[]}}`,
     `{"winning_initials":{"04":["t","n"]}}`,
+    `{"records":{"4":["t","n"]},"winning_initials":{}}`,
+    `{"records":{"4":{"page":"3","hints":1,"had_gloss":false}}}`,
+    `{"records":{"04":{"page":"04","hints":1,"had_gloss":false}}}`,
+    `{"records":{"4":{"page":"4","hints":0,"had_gloss":false}}}`,
+    `{"records":{"4":{"page":"4","hints":-1,"had_gloss":false,"won_on":"2027-03-01"}}}`,
+    `{"records":{"4":{"page":"4","had_gloss":false,"won_on":"2027-03-01"}}}`,
+    `{"records":{"4":{"page":"4","hints":0,"won_on":"2027-03-01"}}}`,
+    `{"records":{"4":{"page":"4","hints":0,"had_gloss":false,"won_on":"2027-02-30"}}}`,
+    `{"records":{"4":{"page":"4","hints":1,"had_gloss":false,"won_on":null}}}`,
   )
   expect read_intact(text, book_puzzles) is none and salvage(text, book_puzzles) == Progress()
 }
 
 test "a garbled name is noticed, though the JSON can be read without it" {
-  text = intact_text().replace(`"UILT","letter"`, `"UILT","lettes"`)
+  text = text_with_records().replace(`"UILT","letter"`, `"UILT","lettes"`)
   expect read_intact(text, book_puzzles) is none
   expect salvage(text, book_puzzles).work.get("3")?.map(row => row.letter)
     == [:q, none, none, none, none, none]
 }
 
 test "damage outside the entries costs none of them" {
-  (part, spoiled) = each(("work", "worm"), ("winning", "whining"), ("]}}", "]"), ("]},", "]"))
-  text = intact_text().replace(part, spoiled)
+  (part, spoiled) = each(
+    ("work", "worm"),
+    ("records", "rewards"),
+    ("winning", "whining"),
+    ("]}}", "]"),
+    ("]},", "]"),
+  )
+  text = text_with_records().replace(part, spoiled)
   expect read_intact(text, book_puzzles) is none and salvage(text, book_puzzles) == intact
+}
+
+test "a result that has lost its date isn't fixed afresh by another win" {
+  text = text_with_records().replace(`"won_on":"2027-02-28"`, `"won_or":"2027-02-28"`)
+  expect read_intact(text, book_puzzles) is none
+  var found = salvage(text, book_puzzles)
+  won = found.resume(:bound(4), Folio.bound(4).entry().puzzle)
+  found.record(:bound(4), won, Sheet(won.puzzle), today)
+  found.record(:bound(4), Sheet(won.puzzle), won, today)
+  expect won.is_won() and found.has_won(:bound(4)) and found.result_of(:bound(4)) is none
 }

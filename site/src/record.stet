@@ -12,3 +12,5 @@ pub data Record { page: Text, hints: Size, had_gloss: Bool, won_on: time.Date? =
 pub Record is Json { null_is_none = false }
 
 pub fn Record.is_unaided(self) -> Bool { @hints == 0 and not @had_gloss }
+
+pub fn Record.is_blank(self) -> Bool { @is_unaided() and @won_on is none }

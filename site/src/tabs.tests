@@ -4,6 +4,7 @@ import test_tabs { BrowserTab, css }
 import ./app { endings, initials, open_page }
 import ./folio { Folio }
 import ./letters { Letter }
+import ./record { has_seal, verdict }
 import ./sheet { Sheet }
 import ./span { Span }
 
@@ -75,4 +76,72 @@ test "every tab shows the moves of all of them, and can only undo its own latest
   }
 
   expect shows(open_page("3"), sheet)
+}
+
+test "whatever three tabs do, a result is all the help that any of them had before the first win" {
+  set_time_limit(120s)
+  var rng = random.new(each(0..6)), hints = 0, had_gloss = false, fixed: Text? = none
+  var letter = "", undoable = List<Text>(), last_mover = 0, has_hint = [false, false, false]
+  tabs = List.filled_by(3, _ => open_page("1"))
+  for step in 0..40 {
+    number = rng.below(tabs.size)
+    tab = tabs[number]
+    (before, is_won) = (copy letter, letter == "b")
+    match rng.below(12) {
+      0..=3 => {
+        tab.press("?")
+        if not is_won and not has_hint[number] { hints += 1 }
+        has_hint[number] = not is_won
+      }
+      4 => if rng.chance(0.3) {
+        tab.click("Gloss")
+        had_gloss = true
+      }
+      5 | 6 => {
+        tab.press("ctrl+z")
+        has_hint[number] = false
+        if number == last_mover and undoable.pop() is some(earlier) { letter = earlier }
+        if letter != before { has_hint.fill(false) }
+        continue
+      }
+      7 => {
+        tab.reload()
+        has_hint[number] = false
+        if number == last_mover { undoable.clear() }
+      }
+      8 | 9 => {
+        if tab.is_enabled("Start over") { tab.click("Start over") }
+        letter = ""
+      }
+      else => if not is_won {
+        letter = if step > 15 { "b" } else { "x" }
+        tab.press(letter)
+        has_hint[number] = false
+      }
+    }
+
+    if letter != before {
+      if number != last_mover { undoable.clear() }
+      last_mover = number
+      undoable.push(before)
+      has_hint.fill(false)
+    }
+
+    if letter != "b" { continue }
+
+    var help = List<Text>()
+    if hints > 0 {
+      help.push(if hints == 1 { "1 hint" } else { "{hints} hints" })
+    }
+
+    if had_gloss { help.push("the gloss") }
+    expected = fixed else (if help.is_empty() { "Unaided" } else { "With {help.join(" and ")}" })
+    for open in tabs {
+      expect verdict(open) == expected and has_seal(open) == (expected == "Unaided")
+    }
+
+    fixed = expected
+  }
+
+  expect fixed is not none
 }
