@@ -109,6 +109,20 @@ pub fn Progress.has_seal(self, page: Folio) -> Bool {
   @result_of(page) is some(record) and record.is_unaided()
 }
 
+pub fn Progress.is_on_time(self, date: time.Date) -> Bool {
+  @result_of(:daily(date))?.won_on is some(won_on) and won_on <= date
+}
+
+// The numbers of the days whose pages were won on time.
+pub fn Progress.days_on_time(self) -> Set<Int> {
+  var days = Set<Int>()
+  for id, _ in @records {
+    if time.Date.parse(id) is some(date) and @is_on_time(date) { days.add(date.day_number()) }
+  }
+
+  days
+}
+
 spec fn describes(rows: [Row], sheet: Sheet) -> Bool {
   sheet.lines.all_distinct(line => line.ending)
     and rows.size == sheet.lines.size

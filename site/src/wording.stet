@@ -4,6 +4,7 @@ import ./hints { Hint }
 import ./record { Record }
 import ./sheet { Sheet }
 import ./span { Span }
+import ./streak { Streak }
 
 pub fn status(game: Game) -> Text {
   if game.notice is some(notice) { return explain(notice, game.sheet) }
@@ -97,3 +98,9 @@ pub fn verdict(won: Record?) -> Text {
     (_, true) => "With {hints} and the gloss"
   }
 }
+
+pub fn streak_and_best(streak: Streak) -> Text {
+  "Streak: {in_days(streak.days)}. Best: {in_days(streak.best)}."
+}
+
+fn in_days(count: Int) -> Text { count.with_noun("day", "days") }

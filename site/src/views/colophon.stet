@@ -2,6 +2,8 @@ import icons { Icon }
 import ../folio { Folio, Length }
 import ../sheet { Sheet }
 import ../shelf
+import ../streak { Streak }
+import ../today
 import ../wording
 import ./initials { Tile }
 import ./seal { Seal }
@@ -27,6 +29,7 @@ pub view Colophon(open: Folio, sheet: Sheet) {
         <p class="result">{wording.verdict(shelf.so_far.result_of(open))}</p>
       </div>
     </div>
+    if open is :daily(_) { <StreakLine/> }
     if open is :bound(_) and @unfinished.is_empty() {
       <p>"Here ends the book. You have illuminated every page."</p>
     }
@@ -40,4 +43,10 @@ pub view Colophon(open: Folio, sheet: Sheet) {
       </button>
     }
   </div>
+}
+
+pub view StreakLine() {
+  live now = today.watch()
+
+  <p class="streak">{wording.streak_and_best(Streak.of(shelf.so_far, @now.date))}</p>
 }
