@@ -9,15 +9,15 @@ import { inflateSync } from "node:zlib";
 const leastPixels = 170;
 const leastContrast = 3;
 
-// Contents and How to play, two buttons in each of seven rows, the alphabet, and five tools.
-const stops = 2 + 14 + 26 + 5;
+// Three buttons in the masthead, two in each of seven rows, the alphabet, and five tools.
+const stops = 3 + 14 + 26 + 5;
 
 // The page has an outlined initial, a bare row, and a tall gilded initial that's selected.
 const steps = `
   tab = open_tab("/?page=4"); tab.set_reduced_motion(true)
   swap(tab, "OTION", "OAST"); paint(tab, "D", 1, 2); paint(tab, "N", 4, 7)
   tab.click(css(".advice")); tab.screenshot("focus-none")
-  tab.focus("How to play"); tab.press("shift+tab")
+  tab.focus("Calendar"); tab.press("shift+tab")
   for stop in 0..${stops} { tab.screenshot("focus-{stop}"); tab.press("tab") }
 `;
 

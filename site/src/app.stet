@@ -6,6 +6,7 @@ import ./game { Game }
 import ./keys
 import ./letters { Letter }
 import ./shelf
+import ./views/calendar { Calendar }
 import ./views/colophon { Colophon }
 import ./views/contents { Contents }
 import ./views/desk { Alphabet, Gold, Tools }
@@ -17,7 +18,7 @@ import ./wording
 // The page has one address and a query, so it can be served from any folder.
 const config = site.Config { base: "./" }
 
-type Dialog = contents | help
+type Dialog = contents | calendar | help
 
 var open_dialog: Dialog? = none
 
@@ -26,6 +27,7 @@ view Page() {
   <Scriptorium key={shelf.open_folio.id()} open={shelf.open_folio}/>
   match @open_dialog {
     some(:contents) => <Contents on.close={@open_dialog = none}/>
+    some(:calendar) => <Calendar on.close={@open_dialog = none}/>
     some(:help) => <Help on.close={@open_dialog = none}/>
     none => {}
   }
@@ -110,7 +112,7 @@ view Scriptorium(open: Folio) {
         {wording.status(@game)}
       </p>
       if @game.sheet.is_won() {
-        <Colophon open={open} sheet={@game.sheet}/>
+        <Colophon open={open} sheet={@game.sheet} on.calendar={@open_dialog = :calendar}/>
       } else {
         <Alphabet game={edit @game}/>
       }
@@ -125,6 +127,9 @@ view Masthead() {
     <nav>
       <button aria-label="Contents" on.click={@open_dialog = :contents}>
         <Icon name={icons.book_open}/><span>"Contents"</span>
+      </button>
+      <button aria-label="Calendar" on.click={@open_dialog = :calendar}>
+        <Icon name={icons.calendar_days}/><span>"Calendar"</span>
       </button>
       <button aria-label="How to play" on.click={@open_dialog = :help}>
         <Icon name={icons.scroll_text}/><span>"How to play"</span>

@@ -68,8 +68,10 @@
 
 .tools { display: flex; gap: 5px }
 
-.tools button {
-  flex: auto;
+.offers { display: flex; flex-wrap: wrap; justify-content: center; gap: 0.5rem 5px }
+.tools button { flex: auto }
+
+.tools button, .offers button:not(.onward) {
   padding-inline: 0.4rem;
   font-size: 0.88rem;
   color: var(--candle);
@@ -78,7 +80,7 @@
   box-shadow: none;
 }
 
-.tools button:enabled:hover { background: #ffffff14 }
+.tools button:enabled:hover, .offers button:not(.onward):hover { background: #ffffff14 }
 .tools button[aria-pressed="true"] { color: var(--gold); background: #e9bf4f22 }
 
 @media (max-width: 799px) {

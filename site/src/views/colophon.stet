@@ -9,7 +9,7 @@ import ./initials { Tile }
 import ./seal { Seal }
 
 // This takes the alphabet's place when the page is won. It gives the result, and offers the next thing to play.
-pub view Colophon(open: Folio, sheet: Sheet) {
+pub view Colophon(open: Folio, sheet: Sheet, on.calendar) {
   live unfinished = shelf.so_far.unfinished_pages().filter(page => page != open)
   live next: Folio? = if open is :bound(_) and not @unfinished.is_empty() {
     open.next() else @unfinished[0]
@@ -33,15 +33,20 @@ pub view Colophon(open: Folio, sheet: Sheet) {
     if open is :bound(_) and @unfinished.is_empty() {
       <p>"Here ends the book. You have illuminated every page."</p>
     }
-    if @next is some(page) {
-      <button class="onward" autofocus on.click={shelf.turn_to(page)}>
-        "Turn the page"<Icon name={icons.arrow_right}/>
-      </button>
-    } else {
-      <button class="onward" autofocus on.click={shelf.draw_loose_leaf(@length)}>
-        "Take a loose leaf"<Icon name={icons.arrow_right}/>
-      </button>
-    }
+    <div class="offers">
+      if @next is some(page) {
+        <button class="onward" autofocus on.click={shelf.turn_to(page)}>
+          "Turn the page"<Icon name={icons.arrow_right}/>
+        </button>
+      } else {
+        <button class="onward" autofocus on.click={shelf.draw_loose_leaf(@length)}>
+          "Take a loose leaf"<Icon name={icons.arrow_right}/>
+        </button>
+      }
+      if open is :daily(_) {
+        <button on.click={on.calendar()}><Icon name={icons.calendar_days}/>"See the calendar"</button>
+      }
+    </div>
   </div>
 }
 
