@@ -1,6 +1,7 @@
 import icons { Icon }
 import site
 import widgets/shortcuts
+import ./copier { BrowserCopier, Copier }
 import ./folio { Folio }
 import ./game { Game }
 import ./keys
@@ -17,6 +18,8 @@ import ./wording
 
 // The page has one address and a query, so it can be served from any folder.
 const config = site.Config { base: "./" }
+
+with Copier = BrowserCopier {}
 
 type Dialog = contents | calendar | help
 
@@ -40,6 +43,7 @@ view Scriptorium(open: Folio) {
   var game = Game(@shelved)
   var is_stand_in = false  // Whether a broken address led here, and no move has been made since.
   var shows_gloss = false
+  var is_copied = false  // Whether the result has been copied, and no move has been made since.
   var listener = shortcuts.Listener()
 
   task settle_address {
@@ -53,6 +57,7 @@ view Scriptorium(open: Folio) {
   task keep_in_step {
     restart on @game.sheet, @shelved
 
+    @is_copied = false
     fall_in_step()
   }
 
@@ -109,10 +114,10 @@ view Scriptorium(open: Folio) {
     <div class="desk">
       <Gold sheet={@game.sheet}/>
       <p class="status-line" class.notice={@game.notice is not none} role="status">
-        {wording.status(@game)}
+        {if @is_copied { "Copied." } else { wording.status(@game) }}
       </p>
       if @game.sheet.is_won() {
-        <Colophon open={open} sheet={@game.sheet} on.calendar={@open_dialog = :calendar}/>
+        <Colophon open={open} sheet={@game.sheet} on.calendar={@open_dialog = :calendar} on.copy={@is_copied = value}/>
       } else {
         <Alphabet game={edit @game}/>
       }

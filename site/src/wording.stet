@@ -99,8 +99,8 @@ pub fn verdict(won: Record?) -> Text {
   }
 }
 
-pub fn streak_and_best(streak: Streak) -> Text {
-  "Streak: {in_days(streak.days)}. Best: {in_days(streak.best)}."
-}
+pub fn streak(run: Streak) -> Text { "Streak: {in_days(run.days)}." }
+
+pub fn streak_and_best(run: Streak) -> Text { "{streak(run)} Best: {in_days(run.best)}." }
 
 fn in_days(count: Int) -> Text { count.with_noun("day", "days") }

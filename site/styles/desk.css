@@ -68,7 +68,11 @@
 
 .tools { display: flex; gap: 5px }
 
-.offers { display: flex; flex-wrap: wrap; justify-content: center; gap: 0.5rem 5px }
+.offers { display: flex; flex-wrap: wrap; justify-content: center; gap: 0.7rem 5px; max-width: 19rem }
+.offers button { flex: auto }
+.offers .onward { flex-basis: 100% }
+.by-hand { width: 100%; font-size: 0.85rem; font-weight: 400; color: #ffc9a8 }
+.by-hand textarea { min-height: 0; resize: none }
 .tools button { flex: auto }
 
 .tools button, .offers button:not(.onward) {
@@ -106,7 +110,12 @@
   .honors { display: flex; flex-wrap: wrap; align-items: center; justify-content: center; gap: 0 0.7rem }
   .verdict .seal { font-size: 2rem }
   .result { font-size: 1rem }
-  .tools button { min-height: 2.1rem; font-size: 0.8rem }
+  .offers { max-width: none; gap: 5px }
+  .offers .onward { flex-basis: auto; padding: 0 0.7rem; font-size: 0.9rem }
+  .offers svg { display: none }
+  .streak { font-size: 0.92rem }
+  .offers .onward, .offers button:not(.onward), .tools button { min-height: 2.1rem }
+  .offers button:not(.onward), .tools button { font-size: 0.8rem }
 }
 
 /* The desk stays in reach while a long page scrolls, unless it would hide most of the window. */
