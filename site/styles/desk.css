@@ -110,7 +110,7 @@
   .honors { display: flex; flex-wrap: wrap; align-items: center; justify-content: center; gap: 0 0.7rem }
   .verdict .seal { font-size: 2rem }
   .result { font-size: 1rem }
-  .offers { max-width: none; gap: 5px }
+  .offers { max-width: none; gap: 7px }
   .offers .onward { flex-basis: auto; padding: 0 0.7rem; font-size: 0.9rem }
   .offers svg { display: none }
   .streak { font-size: 0.92rem }

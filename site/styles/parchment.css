@@ -187,4 +187,6 @@
 
 @media (max-width: 799px) {
   .parchment { width: 100%; align-self: start; box-shadow: inset 0 0 32px #a9793555 }
+  .slip { inset-block: calc(var(--unit) * 2) }
+  .gloss { font-size: max(12px, var(--unit) * 13); word-spacing: -0.12em }
 }

@@ -9,10 +9,16 @@ pub const initials_right = 204.0
 pub const head_height = 104.0
 const foot_height = 88.0
 
-pub data Layout { rows: Size }
+// The height that's left for the rows on a phone of 390 by 800, above the desk.
+const phone_rows_height = 500.0
 
-// A page with few lines spreads them out.
-pub fn Layout.row_height(self) -> F64 { (330.0 / F64(@rows)).clamp(44.0, 70.0) }
+pub data Layout { rows: Size, is_narrow: Bool = false }
+
+// A page with few lines spreads them out, and in a narrow window, one with many closes them up.
+pub fn Layout.row_height(self) -> F64 {
+  usual = (330.0 / F64(@rows)).clamp(44.0, 70.0)
+  if @is_narrow { min(usual, phone_rows_height / F64(@rows)) } else { usual }
+}
 
 pub fn Layout.row_top(self, row: Int) -> F64 { head_height + F64(row) * @row_height() }
 

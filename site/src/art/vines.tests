@@ -1,5 +1,5 @@
 test "the vines stay on the parchment, however many lines it has" {
-  page = Layout { rows: each(1..=15) }
+  page = Layout { rows: each(1..=15), is_narrow: each(false, true) }
   ornaments = around(page, Span.between(0, page.rows - 1)).ornaments + border(page).ornaments
   expect ornaments.all(
     it => 8.0 < it.at.x < page_width - 8.0 and 8.0 < it.at.y < page.height() - 8.0

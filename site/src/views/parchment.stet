@@ -7,8 +7,20 @@ import ./initials { Gilded, Sketch }
 import ./ivy { Ivy, Underdrawing }
 import ./rows { Rows }
 
+// This is where the style sheets move the desk below the parchment.
+const narrow_window = "(max-width: 799px)"
+
+var is_narrow = Window.matches_media(narrow_window)
+
+task follow_width {
+  loop {
+    await Window.wait_for(["resize"])
+    @is_narrow = Window.matches_media(narrow_window)
+  }
+}
+
 pub view Parchment(edit game: Game, title: Str, shows_gloss: Bool) {
-  live page_layout = Layout { rows: @game.sheet.lines.size }
+  live page_layout = Layout { rows: @game.sheet.lines.size, is_narrow: @is_narrow }
 
   <section
     class="parchment"
