@@ -196,3 +196,13 @@ test "work that was begun before help was counted starts with none" {
   tab.click("B")
   expect tab.texts(css(".aside")) == ["blow", "brain", "brave"] and verdict(tab) == "Unaided"
 }
+
+test "How to play says how a seal and a streak are lost" {
+  tab = open_tab("/")
+  tab.click("How to play")
+  expect tab.has_text(
+    css("dialog"),
+    "One hint, or one look at the gloss, gives up that page's seal",
+  )
+  expect tab.has_text(css("dialog"), "A missed day ends the streak.")
+}

@@ -39,6 +39,32 @@ pub view Help(on.close) {
         </ul>
       </section>
     </div>
+    <div class="columns">
+      <section>
+        <h3>"Seals"</h3>
+        <ul>
+          <li>"Win a page with no Hint and no Gloss to earn a wax seal."</li>
+          <li>
+            "One hint, or one look at the gloss, gives up that page's seal for good. Undo, Start over "
+            "and reloading don't take it back."
+          </li>
+          <li>"A page's first win fixes its result. Playing again never changes it."</li>
+        </ul>
+      </section>
+      <section>
+        <h3>"Streaks"</h3>
+        <ul>
+          <li>
+            "Win each day's page by midnight on its date, by your own clock, to keep up a streak. "
+            "Help makes no difference."
+          </li>
+          <li>
+            "A missed day ends the streak. You can still play it from the calendar, but that won't "
+            "mend it."
+          </li>
+        </ul>
+      </section>
+    </div>
     <section class="wide-only">
       <h3>"Keys"</h3>
       <p>
