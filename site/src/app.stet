@@ -117,11 +117,21 @@ view Scriptorium(open: Folio) {
         {if @is_copied { "Copied." } else { wording.status(@game) }}
       </p>
       if @game.sheet.is_won() {
-        <Colophon open={open} sheet={@game.sheet} on.calendar={@open_dialog = :calendar} on.copy={@is_copied = value}/>
+        <Colophon
+          open={open}
+          sheet={@game.sheet}
+          on.calendar={@open_dialog = :calendar}
+          on.copy={@is_copied = value}
+        />
       } else {
         <Alphabet game={edit @game}/>
       }
-      <Tools game={edit @game} shows_gloss={@shows_gloss} on.hint={perform(:hint)} on.gloss={toggle_gloss()}/>
+      <Tools
+        game={edit @game}
+        shows_gloss={@shows_gloss}
+        on.hint={perform(:hint)}
+        on.gloss={toggle_gloss()}
+      />
     </div>
   </main>
 }

@@ -340,6 +340,7 @@ pub fn Game.is_hint_new(self) -> Bool { @hinted is none and not @sheet.is_won() 
 pub fn Game.ask_for_hint(edit self) {
   claim identical(@sheet, old @sheet)
   claim @sheet.is_won() or @notice is some(:hint(_))
+  claim not @is_hint_new()
 
   if @sheet.is_won() { return }
 

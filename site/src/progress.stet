@@ -19,6 +19,23 @@ pub type Progress {
   // This comes last, since `salvage` takes any list of letters after its name for a win.
   winning_initials: Map<Text, List<Letter>> = Map(),
 }
+  // Nothing takes back help, or changes a result.
+  claim every pub method {
+    every id, before in old @records {
+      @records.get(id) is some(after)
+        and after.hints >= before.hints
+        and (after.had_gloss or not before.had_gloss)
+        and (before.won_on is none or after == before)
+    }
+  }
+  // A page that's been won stays won, and if it has no result, it never gets one.
+  claim every pub method {
+    every page: Folio {
+      if (old self).has_won(page) {
+        @has_won(page) and @result_of(page) == (old self).result_of(page)
+      }
+    }
+  }
 
 pub Progress is Json { null_is_none = false }
 
@@ -26,7 +43,11 @@ const field_names: List<Text> = [
   "ending", "letter", "page", "hints", "had_gloss", "won_on", "work", "records", "winning_initials",
 ]
 
-pub fn Progress.new() -> Progress { Progress {} }
+pub fn Progress.new() -> Progress {
+  claim every page: Folio { not result.has_won(page) and not result.has_seal(page) }
+
+  Progress {}
+}
 
 // Saves a sheet in place of `seen`, unless another tab has changed the page since then.
 pub fn Progress.record(edit self, page: Folio, seen: Sheet, sheet: Sheet, today: time.Date) {
@@ -42,6 +63,7 @@ pub fn Progress.record(edit self, page: Folio, seen: Sheet, sheet: Sheet, today:
   claim every id: Text {
     id == page.id()
       or (@work.get(id) == old @work.get(id)
+        and @records.get(id) == old @records.get(id)
         and @winning_initials.get(id) == old @winning_initials.get(id))
   }
 
@@ -57,6 +79,25 @@ pub fn Progress.record(edit self, page: Folio, seen: Sheet, sheet: Sheet, today:
   }
 
   claim if not sheet.is_won() { identical(@winning_initials, old @winning_initials) }
+
+  // The first win fixes the help so far as the result, and no other move touches either.
+  spec is_first_win = is_current and sheet.is_won() and not (old self).has_won(page)
+  claim @has_won(page) == ((old self).has_won(page) or is_first_win)
+  claim if is_first_win {
+    before = old @records.get(page.id())
+    @result_of(page) is some(after)
+      and after.hints == (before?.hints else 0)
+      and after.had_gloss == (before?.had_gloss else false)
+      and after.won_on == today
+      and @has_seal(page) == (after.hints == 0 and not after.had_gloss)
+  } else {
+    identical(@records, old @records)
+  }
+
+  // A day becomes on time just by a first win on or before its date, so a late one mends nothing.
+  claim if page is :daily(date) {
+    @is_on_time(date) == ((old self).is_on_time(date) or (is_first_win and today <= date))
+  }
 
   if @resume(page, seen.puzzle) != seen { return }
 
@@ -79,6 +120,20 @@ pub fn Progress.record(edit self, page: Folio, seen: Sheet, sheet: Sheet, today:
 
 // Help counts until the page is first won.
 pub fn Progress.count_help(edit self, page: Folio, aid: Aid) {
+  spec before = old @records.get(page.id())
+  claim if (old self).has_won(page) {
+    identical(self, old self)
+  } else {
+    @records.get(page.id()) is some(after)
+      and after.hints == (before?.hints else 0) + Int(aid == :hint)
+      and after.had_gloss == (aid == :gloss or before?.had_gloss == true)
+      and after.won_on is none
+  }
+
+  // It doesn't make a page begun or won, and touches no other.
+  claim identical(self, Progress { ..old self, records: @records })
+  claim every id: Text { id == page.id() or @records.get(id) == old @records.get(id) }
+
   if @has_won(page) { return }
 
   var record = @record_of(page)
@@ -115,8 +170,14 @@ pub fn Progress.is_on_time(self, date: time.Date) -> Bool {
 
 // The numbers of the days whose pages were won on time.
 pub fn Progress.days_on_time(self) -> Set<Int> {
+  claim every date: time.Date { result.has(date.day_number()) == @is_on_time(date) }
+
   var days = Set<Int>()
   for id, _ in @records {
+    invariant every date: time.Date {
+      days.has(date.day_number()) == (@is_on_time(date) and not _rest.has("{date}"))
+    }
+
     if time.Date.parse(id) is some(date) and @is_on_time(date) { days.add(date.day_number()) }
   }
 
@@ -232,6 +293,12 @@ pub fn Progress.sound_part(self, puzzles: Puzzles) -> Progress {
         result.work.get(id) == rows
       }
     }
+  }
+
+  // Nor does any help or result go, if it's under its own page's id.
+  claim every id, record in @records {
+    has_news = record.hints > 0 or record.had_gloss or record.won_on is not none
+    if is_page_id(id) and record.page == id and has_news { result.records.get(id) == record }
   }
 
   var sound = copy self

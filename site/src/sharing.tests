@@ -4,7 +4,6 @@ import ./copier { Copier }
 import ./damage { open_with }
 import ./month { miss_a_day }
 import ./streak { solve }
-import ./visits { win }
 
 fn copy_lines(tab: BrowserTab) -> List<Text> {
   tab.click("Copy result")

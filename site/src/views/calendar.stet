@@ -8,8 +8,9 @@ import ./colophon { StreakLine }
 import ./contents { Heading }
 import ./seal { Seal }
 
-const weekdays: List<Text> =
-  ["Monday", "Tuesday", "Wednesday", "Thursday", "Friday", "Saturday", "Sunday"]
+const weekdays: List<Text> = [
+  "Monday", "Tuesday", "Wednesday", "Thursday", "Friday", "Saturday", "Sunday",
+]
 
 pub view Calendar(on.close) {
   live now = today.watch()
@@ -27,7 +28,12 @@ pub view Calendar(on.close) {
     <Heading title="Calendar" on.close={on.close()}/>
     <StreakLine/>
     <div class="months">
-      <button id="previous-month" class="ghost icon" aria-label="Previous month" on.click={turn(-1)}>
+      <button
+        id="previous-month"
+        class="ghost icon"
+        aria-label="Previous month"
+        on.click={turn(-1)}
+      >
         <Icon name={icons.chevron_left}/>
       </button>
       <h3 id="month" aria-live="polite">"{month.name(@shown.month)} {@shown.year}"</h3>
@@ -37,14 +43,18 @@ pub view Calendar(on.close) {
     </div>
     <table aria-labelledby="month">
       <thead>
-        <tr>for weekday in weekdays { <th scope="col" abbr={weekday}>{weekday[..3]}</th> }</tr>
+        <tr>
+          for weekday in weekdays { <th scope="col" abbr={weekday}>{weekday[..3]}</th> }
+        </tr>
       </thead>
       <tbody>
         for row, week in month.weeks(@shown) key row {
           <tr>
             for column, cell in week key column {
               <td>
-                if cell is some(date) { <Day date={date} now={@now.date} on.follow={on.close()}/> }
+                if cell is some(date) {
+                  <Day date={date} now={@now.date} on.follow={on.close()}/>
+                }
               </td>
             }
           </tr>
@@ -72,10 +82,17 @@ view Day(date: time.Date, now: time.Date, on.follow) {
       on.click={on.follow()}
     >
       "{date.day}"
-      <span class="marks"><Badge standing={@standing}/>if @has_seal { <Seal/> }</span>
+      <span class="marks">
+        <Badge standing={@standing}/>if @has_seal { <Seal/> }
+      </span>
     </a>
   } else {
-    <span class="day later">"{date.day}"<span class="marks">if @has_seal { <Seal/> }</span></span>
+    <span class="day later">
+      "{date.day}"
+      <span class="marks">
+        if @has_seal { <Seal/> }
+      </span>
+    </span>
   }
 }
 

@@ -11,7 +11,8 @@ import ../wording
 import ./initials { Tile }
 import ./seal { Seal }
 
-// This takes the alphabet's place when the page is won. It gives the result, and offers the next thing to play.
+// This takes the alphabet's place when the page is won. It gives the result, and offers the next
+// thing to play.
 pub view Colophon(open: Folio, sheet: Sheet, on.calendar, on.copy: Bool) {
   live unfinished = shelf.so_far.unfinished_pages().filter(page => page != open)
   live next: Folio? = if open is :bound(_) and not @unfinished.is_empty() {
@@ -65,7 +66,9 @@ pub view Colophon(open: Folio, sheet: Sheet, on.calendar, on.copy: Bool) {
       }
       <button on.click={copy_result()}><Icon name={icons.clipboard_copy}/>"Copy result"</button>
       if open is :daily(_) {
-        <button on.click={on.calendar()}><Icon name={icons.calendar_days}/>"See the calendar"</button>
+        <button on.click={on.calendar()}>
+          <Icon name={icons.calendar_days}/>"See the calendar"
+        </button>
       }
     </div>
   </div>

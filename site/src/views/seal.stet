@@ -1,5 +1,5 @@
-import ../art/geometry { Point, path_through, sample }
 import math { tau }
+import ../art/geometry { Point, path_through, sample }
 
 // Wax spreads unevenly from under the stamp.
 const outline = path_through(sample(72, part => {
@@ -13,7 +13,10 @@ pub view Seal() {
   <svg class="seal" viewBox="-50 -50 100 100" role="img" aria-label="wax seal">
     <path class="wax" d={outline}/>
     <circle class="stamp" r="31"/>
-    <path class="device" d="M-9 -9A10 10 0 1 1 9 -9A10 10 0 1 1 9 9A10 10 0 1 1 -9 9A10 10 0 1 1 -9 -9Z"/>
+    <path
+      class="device"
+      d="M-9 -9A10 10 0 1 1 9 -9A10 10 0 1 1 9 9A10 10 0 1 1 -9 9A10 10 0 1 1 -9 -9Z"
+    />
     <circle class="stamp" r="4"/>
   </svg>
 }
