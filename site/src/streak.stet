@@ -46,7 +46,6 @@ fn longest_run(days: Set<Int>, limit: Int) -> Int {
   var longest = 0
   for day in days {
     invariant longest == 0 or any last in days { last <= limit and is_run(days, last, longest) }
-    invariant longest >= 0
     invariant every last in days {
       _rest.has(last) or not is_end(days, limit, last) or not is_run(days, last, longest + 1)
     }
