@@ -230,3 +230,15 @@ test "a result outlasts damage to the initials that won it" {
   for button in ["Start over", "Hint", "B"] { tab.click(button) }
   expect verdict(tab) == "Unaided" and has_seal(tab)
 }
+
+test "a move in a tab that still runs the game from before results takes no help or result back" {
+  is_heard = each(true, false)
+  tab = open_with(text_with_records(), "/?page=1")
+
+  // This is what that game does with a text that has names it doesn't know.
+  tab.store(:local, "{storage_key}.unread", text_with_records(), is_heard: is_heard)
+  tab.store(:local, storage_key, intact_text(), is_heard: is_heard)
+  expect verdict(tab) == "Unaided" and not tells_of_damage(tab)
+  tab.click("Start over")
+  expect record_entries.all(entry => tab.stored(:local, storage_key)?.contains(entry) == true)
+}

@@ -266,12 +266,25 @@ pub fn salvage(text: Str, puzzles: Puzzles) -> Progress {
     }
   }
 
+  progress.records = records_in(text)
+  progress.sound_part(puzzles)
+}
+
+fn records_in(text: Str) -> Map<Text, Record> {
+  var records = Map<Text, Record>()
   for scrap in objects(text) {
     record = json.try_decode<Record>(scrap.value) else continue
-    if record.page == scrap.id { progress.records[scrap.id] = record }
+    if record.page == scrap.id { records[scrap.id] = record }
   }
 
-  progress.sound_part(puzzles)
+  records
+}
+
+// A tab that's been open since before there were records takes them for damage. Its next move sets
+// the text aside and saves one without them, so they're fetched back from there.
+pub fn with_records_restored(take progress: Progress, text: Str, set_aside: Str) -> Progress {
+  if set_aside.is_empty() or text.contains(`"records"`) { return progress }
+  Progress { ..progress, records: records_in(set_aside) }.sound_part(Map())
 }
 
 fn could_win(letters: [Letter], puzzle: Puzzle) -> Bool {

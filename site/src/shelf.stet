@@ -18,6 +18,7 @@ var puzzles = progress.book_puzzles
 // already has, and Start over may leave an empty Progress to put in the damaged text's place.
 live saved = storage.slot<Progress?>(storage_key, none, from_text: if_intact(_, @puzzles))
 live raw = storage.slot(storage_key, "", from_text: as_it_is)
+live set_aside = storage.slot("{storage_key}.unread", "", from_text: as_it_is)
 
 fn if_intact(text: Str, known: Puzzles) -> Progress?? {
   some(some(try progress.read_intact(text, known)))
@@ -25,7 +26,11 @@ fn if_intact(text: Str, known: Puzzles) -> Progress?? {
 
 fn as_it_is(text: Str) -> Text? { text }
 
-pub live so_far = @saved.value else progress.salvage(@raw.value, @puzzles)
+pub live so_far = match @saved.value {
+  some(intact) => progress.with_records_restored(intact, @raw.value, @set_aside.value)
+  none => progress.salvage(@raw.value, @puzzles)
+}
+
 pub live is_damaged = @saved.is_unreadable
 
 live named = Folio.read(router.query("page") else "")
@@ -54,6 +59,7 @@ pub fn count_help(page: Folio, aid: Aid) { change(it => it.count_help(page, aid)
 pub fn read_again() {
   @saved.read_again()
   @raw.read_again()
+  @set_aside.read_again()
 }
 
 fn change(make_change: fn(edit Progress)) {
