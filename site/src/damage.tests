@@ -242,3 +242,11 @@ test "a move in a tab that still runs the game from before results takes no help
   tab.click("Start over")
   expect record_entries.all(entry => tab.stored(:local, storage_key)?.contains(entry) == true)
 }
+
+test "help that can't be saved yet is kept beside an old text and one that was set aside" {
+  tab = open_with(`{"work":{},"winning_initials":{}}`, "/?page=1")
+  tab.store(:local, "{storage_key}.unread", "[1, 2")
+  tab.set_storage_full(true)
+  for button in ["Hint", "B"] { tab.click(button) }
+  expect verdict(tab) == "With 1 hint"
+}

@@ -282,9 +282,9 @@ fn records_in(text: Str) -> Map<Text, Record> {
 
 // A tab that's been open since before there were records takes them for damage. Its next move sets
 // the text aside and saves one without them, so they're fetched back from there.
-pub fn with_records_restored(take progress: Progress, text: Str, set_aside: Str) -> Progress {
-  if set_aside.is_empty() or text.contains(`"records"`) { return progress }
-  Progress { ..progress, records: records_in(set_aside) }.sound_part(Map())
+pub fn Progress.with_records_restored(take self, set_aside: Str) -> Progress {
+  if set_aside.is_empty() or not @records.is_empty() { return self }
+  Progress { ..self, records: records_in(set_aside) }.sound_part(Map())
 }
 
 fn could_win(letters: [Letter], puzzle: Puzzle) -> Bool {

@@ -27,7 +27,7 @@ fn if_intact(text: Str, known: Puzzles) -> Progress?? {
 fn as_it_is(text: Str) -> Text? { text }
 
 pub live so_far = match @saved.value {
-  some(intact) => progress.with_records_restored(intact, @raw.value, @set_aside.value)
+  some(intact) => intact.with_records_restored(@set_aside.value)
   none => progress.salvage(@raw.value, @puzzles)
 }
 
