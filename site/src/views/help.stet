@@ -24,7 +24,9 @@ pub view Help(on.close) {
             "To add an initial, drag along the margin, or tap its first and last rows. Then choose a letter."
           </li>
           <li>"To resize an initial, drag its top or bottom row."</li>
-          <li>"If you're stuck, Gloss lists the letters that each ending takes."</li>
+          <li>
+            "If you're stuck, Gloss lists the letters that each ending takes, but costs the seal."
+          </li>
         </ul>
       </section>
       <section>
