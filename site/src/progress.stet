@@ -270,11 +270,14 @@ pub fn salvage(text: Str, puzzles: Puzzles) -> Progress {
   progress.sound_part(puzzles)
 }
 
+// If damage has left a page with two, it keeps the one that has got further.
 fn records_in(text: Str) -> Map<Text, Record> {
   var records = Map<Text, Record>()
   for scrap in objects(text) {
     record = json.try_decode<Record>(scrap.value) else continue
-    if record.page == scrap.id { records[scrap.id] = record }
+    if record.page != scrap.id { continue }
+    if records.get(scrap.id) is some(other) and other.extent() >= record.extent() { continue }
+    records[scrap.id] = record
   }
 
   records

@@ -123,6 +123,15 @@ test "nor does giving an entry another page's id" {
   }
 }
 
+test "nor does a second record for a page, with less in it" {
+  stray = each(
+    `"1":{"page":"1","hints":0,"had_gloss":false,"":""`,
+    `"1":{"page":"1","hints":5,"had_gloss":true}`,
+    `"3":{"page":"3","hints":1,"had_gloss":false}`,
+  )
+  for entry in entries() { expect_others_kept(entry, stray) }
+}
+
 test "damage that's still JSON is noticed, and makes up no win" {
   text = each(
     `{"work":{"4":["b"]},"winning_initials":{}}`,

@@ -14,3 +14,6 @@ pub Record is Json { null_is_none = false }
 pub fn Record.is_unaided(self) -> Bool { @hints == 0 and not @had_gloss }
 
 pub fn Record.is_blank(self) -> Bool { @is_unaided() and @won_on is none }
+
+// This only grows as a page is played.
+pub fn Record.extent(self) -> (Bool, Size, Bool) { (@won_on is not none, @hints, @had_gloss) }
