@@ -1,6 +1,5 @@
 // Runs of daily pages that were won on time.
 import time
-import ./folio { Folio }
 import ./progress { Progress }
 
 pub data Streak { days: Int, best: Int }

@@ -1,5 +1,6 @@
 import test_tabs { BrowserTab, css, wait }
 import ./app { open_page }
+import ./folio { Folio }
 import ./puzzle { Puzzle }
 import ./record { verdict }
 import ./sheet { Sheet }
