@@ -73,8 +73,10 @@ test "a page is under way from its first move until it's won, and again if that'
 
 const intact = json.try_decode<Progress>(text_with_records()) else panic("the sample is JSON")
 
-// Reads the sample with one entry spoiled, as the shelf would. Every other entry has to be kept.
-fn expect_others_kept(entry: Str, spoiled: Str) {
+// Reads the sample with one entry spoiled, as the shelf would. Every other entry has to be kept,
+// unless `rivals` has a whole record for its page that has got as far, which nothing can tell from
+// it.
+fn expect_others_kept(entry: Str, spoiled: Str, rivals: Map<Text, Record> = Map()) {
   text = text_with_records().replace(entry, spoiled)
   found = read_intact(text, book_puzzles) else salvage(text, book_puzzles)
   for kept in kept_pages {
@@ -86,7 +88,12 @@ fn expect_others_kept(entry: Str, spoiled: Str) {
 
   for other in record_entries.filter(it => it != entry) {
     id = other.cut(':').0.replace(`"`, "")
-    expect found.records.get(id) == intact.records.get(id)
+    real = intact.records.get(id) else panic("the sample has each of its records")
+    if rivals.get(id) is some(rival) and rival.extent() >= real.extent() {
+      expect found.records.get(id) == real or found.records.get(id) == rival
+    } else {
+      expect found.records.get(id) == real
+    }
   }
 
   // Once that's saved, there's nothing more to report.
@@ -110,7 +117,7 @@ test "losing or changing any one character of an entry costs no other" {
 
 test "nor does any text or JSON in an entry's place" (which: u8, junk: Text, value: json.Sample) {
   entry = entries()[Int(which) % entries().size]
-  expect_others_kept(entry, junk)
+  expect_others_kept(entry, junk, rivals: records_in(junk + "}"))
   expect_others_kept(entry, "{entry.cut(':').0}:{value.tree().json()}")
 }
 
