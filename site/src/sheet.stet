@@ -5,7 +5,12 @@ import ./margin { Initial, Margin, count_initials, is_unbroken, with_letter, wit
 import ./puzzle { Line, Puzzle }
 import ./span { Span }
 
-pub type Refusal = inked(ending: Text) | used_twice(Letter) | cut_in_two(Letter) | out_of_gold
+pub type Refusal =
+  | inked(ending: Text)
+  | used_twice(Letter)
+  | cut_in_two(Letter)
+  | out_of_gold
+  | already_in_order
 
 pub type Sheet {
   pub readonly puzzle: Puzzle,
@@ -39,7 +44,7 @@ pub spec fn is_true_of(
     :used_twice(letter) => letter == chosen and not is_unbroken(letters, letter)
     :cut_in_two(letter) => letter != chosen and not is_unbroken(letters, letter)
     :out_of_gold => count_initials(letters) > allowance
-    :inked(_) => false
+    :inked(_) | :already_in_order => false
   }
 }
 
@@ -73,6 +78,27 @@ pub fn Sheet.swap(edit self, one: Size, other: Size) {
   }
 
   @lines.swap(one, other)
+}
+
+// Puts the lines in order from A to Z, going round those that are inked or in a gilded group.
+pub fn Sheet.sort(edit self) {
+  // This is settled first, since a group may become finished while the lines are moving.
+  is_loose = List.filled_by(@lines.size, row => @is_loose(row))
+  var lines = copy @lines
+  for top in 0..lines.size {
+    if not is_loose[top] { continue }
+    for below in top + 1..lines.size {
+      if is_loose[below] and lines[below].ending < lines[top].ending { lines.swap(top, below) }
+    }
+  }
+
+  if lines == @lines { fail Refusal.already_in_order }
+  @lines = lines
+}
+
+fn Sheet.is_loose(self, row: Size) -> Bool {
+  is_gilded = @margin.letters[row] is some(letter) and @is_finished(letter)
+  not is_gilded and not @lines[row].is_inked
 }
 
 // Puts a letter beside some rows, whether or not it makes words of them yet.

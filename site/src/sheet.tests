@@ -49,11 +49,40 @@ test "a refusal says which initial is in the way" {
   expect sheet.paint(:s, Span.at(1)) fails Refusal.cut_in_two(:b)
 }
 
+test "an ending is sorted before a longer one that begins with it, and only once" {
+  var sheet = Sheet(Puzzle.read("OWER RAIN OWL OW ARROW", 2))
+  sheet.sort()
+  expect endings(sheet) == "ARROW OW OWER OWL RAIN"
+  expect sheet.sort() fails Refusal.already_in_order
+}
+
+test "sorting goes round ink and a gilded group, but not round a word beside an outline" {
+  var sheet = Sheet(Puzzle.read("UILL ROOM RAIN *RAVE *LOW UEST AWN", 2))
+  sheet.paint(:b, Span.between(1, 2))
+  sheet.paint(:q, Span.between(4, 5))
+  sheet.sort()
+  expect endings(sheet) == "AWN ROOM RAIN RAVE LOW UEST UILL"
+  expect sketch(sheet.margin) == ".BB.QQ."
+}
+
+test "a group that's only finished partway through a sort doesn't hold its lines" {
+  var sheet = Sheet(Puzzle.read("UILL RAIN AWN", 1))
+  sheet.paint(:b, Span.at(0))
+  sheet.sort()
+  expect endings(sheet) == "AWN RAIN UILL"
+}
+
+test "with one loose line or none, there's nothing to sort" {
+  var sheet = Sheet(Puzzle.read(each("", "RAIN", "*RAVE *LOW", "UILL *RAVE *LOW"), 1))
+  expect sheet.sort() fails Refusal.already_in_order
+}
+
 type Move =
   | swap(Size, Size)
   | paint(Letter, Size, Size)
   | resize(Letter, Size, Size)
   | scrape(Letter)
+  | sort
 
 // The model keeps a line as "RAIN" or "*LOW", and the margin as plain bytes.
 data Model { order: List<Text>, marks: List<u8>, allowance: Int }
@@ -72,7 +101,27 @@ fn runs(marks: [u8]) -> List<u8> {
   found
 }
 
-// Returns none if the move breaks a rule.
+fn Model.is_gilded(self, mark: u8) -> Bool {
+  letter = Letter.read("{Char(mark)}") else return false
+  for row, line in @order {
+    if @marks[row] == mark and not lexicon.is_word(letter, line.replace("*", "")) { return false }
+  }
+
+  true
+}
+
+// Lifts off the lines that may move, and deals them back into the gaps.
+fn Model.sorted_order(self) -> List<Text> {
+  var gaps = List<Size>(), order = copy @order
+  for row, line in @order {
+    if not line.starts_with("*") and not @is_gilded(@marks[row]) { gaps.push(row) }
+  }
+
+  for index, line in gaps.map(row => @order[row]).sorted() { order[gaps[index]] = line }
+  order
+}
+
+// Returns none if the move breaks a rule, or is a sort that moves nothing.
 fn Model.after(self, move: Move) -> Model? {
   var next = copy self
   if move is :resize(letter, _, _) | :scrape(letter) {
@@ -88,6 +137,11 @@ fn Model.after(self, move: Move) -> Model? {
     next.order.swap(one, other)
   }
 
+  if move is :sort {
+    next.order = @sorted_order()
+    if next.order == @order { return none }
+  }
+
   initials = runs(next.marks)
   if initials.size <= @allowance and Set.of(initials).size == initials.size { next } else { none }
 }
@@ -98,6 +152,7 @@ fn Sheet.make(edit self, move: Move) {
     :paint(letter, one, other) => @paint(letter, Span.between(one, other))
     :resize(letter, one, other) => @resize(letter, Span.between(one, other))
     :scrape(letter) => @scrape(letter)
+    :sort => @sort()
   }
 }
 
@@ -123,6 +178,7 @@ fn crowded(move: Move) -> Move {
     :paint(letter, one, other) => :paint(inks[Int(letter) % 3], one % 5, other % 5)
     :resize(letter, one, other) => :resize(inks[Int(letter) % 3], one % 5, other % 5)
     :scrape(letter) => :scrape(inks[Int(letter) % 3])
+    :sort => :sort
   }
 }
 
@@ -135,10 +191,11 @@ fn random_move(letters: [Letter], rows: Size, edit rng: Rng) -> Move {
   letter = letters[rng.below(letters.size)]
   one = rng.below(rows)
   other = if rng.chance(0.8) { min(one + rng.below(3), rows - 1) } else { rng.below(rows) }
-  match rng.below(8) {
+  match rng.below(9) {
     0 => :swap(one, rng.below(rows))
     1 => :scrape(letter)
     2 | 3 => :resize(letter, one, other)
+    4 => :sort
     else => :paint(letter, one, other)
   }
 }

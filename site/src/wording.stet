@@ -33,6 +33,7 @@ fn explain(notice: Notice, sheet: Sheet) -> Text {
       "{letter.capital()} is already on the page, and no initial can be used twice."
     :refused(:cut_in_two(letter)) => "That would cut the {letter.capital()} in two."
     :refused(:out_of_gold) => "There's no gold left. Make an initial taller, or scrape one away."
+    :refused(:already_in_order) => "The lines are already in order."
   }
 }
 
