@@ -9,8 +9,8 @@ import { inflateSync } from "node:zlib";
 const leastPixels = 170;
 const leastContrast = 3;
 
-// Three buttons in the masthead, two in each of seven rows, the alphabet, and five tools.
-const stops = 3 + 14 + 26 + 5;
+// Three buttons in the masthead, two in each of seven rows, the alphabet, and six tools.
+const stops = 3 + 14 + 26 + 6;
 
 // The page has an outlined initial, a bare row, and a tall gilded initial that's selected.
 const steps = `

@@ -9,7 +9,7 @@ import ./span { Span }
 pub type Selection = nothing | line(Size) | margin(Span)
 
 // Something to tell the player about their last gesture.
-pub type Notice = refused(Refusal) | nowhere_to_paint | hint(Hint)
+pub type Notice = refused(Refusal) | nowhere_to_paint | hint(Hint) | sorted
 
 pub type Game {
   pub readonly sheet: Sheet,
@@ -151,6 +151,17 @@ pub fn Game.swap(edit self, one: Size, other: Size) {
   }
 
   @make_move(:nothing, sheet => sheet.swap(one, other))
+}
+
+pub fn Game.sort(edit self) {
+  if @sheet.is_won() { return }
+
+  @make_move(:nothing, sheet => sheet.sort())
+  if @notice is some(:refused(_)) { return }
+
+  // A sort that happens to make a hinted swap hasn't followed the hint.
+  @vouched_rows = 0
+  if not @sheet.is_won() { @notice = :sorted }
 }
 
 // A tap selects an initial or marks a bare row, and a second tap marks the bare rows in between.

@@ -161,7 +161,7 @@ fn won_game() -> Game {
 
 test "a won page ignores every gesture" {
   var game = won_game()
-  match each(0..8) {
+  match each(0..9) {
     0 => game.swap(0, 4)
     1 => game.sweep(4, 2)
     2 => game.tap_line(0)
@@ -169,6 +169,7 @@ test "a won page ignores every gesture" {
     4 => game.tap_margin(2)
     5 => game.paint(:g, 1, 4)
     6 => game.scrape()
+    7 => game.sort()
     else => game.ask_for_hint()
   }
 
@@ -192,6 +193,7 @@ type Gesture =
   | follow_hint
   | ask_for_hint
   | scrape
+  | sort
   | put_down
   | start_over
   | undo
@@ -214,6 +216,7 @@ fn Game.perform(edit self, gesture: Gesture) {
     }
     :ask_for_hint => @ask_for_hint()
     :scrape => @scrape()
+    :sort => @sort()
     :put_down => @select(:nothing)
     :start_over => @start_over()
     :undo => @undo()
@@ -281,7 +284,7 @@ test "the advice is shorter just where a hint was followed, and only until the n
 
     if game.sheet != before.sheet {
       last_row = match asked {
-        _ if gesture is :undo => -1
+        _ if gesture is :undo | :sort => -1
         some(:place(it)) if game.sheet.margin.span_of(it.letter) == it.span => it.span.bottom
         some(:swap(one, other)) if is_swap_of(before.sheet, one, other, game.sheet) =>
           Int.max_value()
@@ -327,4 +330,16 @@ test "a hint can be followed by a drag, and a swap from either end" {
   expect game.notice == :hint(:swap(0, 3))
   game.swap(3, 0)
   expect advice(game) == "QAWN isn't in the word list. Swap that line."
+}
+
+test "a sort that happens to make a hinted swap vouches for nothing" {
+  var game = Game(Sheet(Puzzle.read("UILL ASTLE RAGON UEST", 3)))
+  game.paint(:c, 0, 0)
+  game.paint(:q, 1, 2)
+  game.paint(:d, 3, 3)
+  game.ask_for_hint()
+  expect game.notice == :hint(:swap(0, 1))
+  game.sort()
+  expect game.sheet.lines[0].ending == "ASTLE" and game.is_hint_new()
+  expect advice(game) == "QRAGON isn't in the word list. Swap that line, or change its initial."
 }

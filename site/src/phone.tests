@@ -42,6 +42,17 @@ test "every line shows with the alphabet, and has room for a finger and for its 
   }
 }
 
+test "the tools keep to one row, on a wide window and on the smallest phone" {
+  tab = test_tabs.open_tab("/?page=15")
+  expect tab.texts(css(".tools button")) == ["Undo", "Start over", "Sort", "Hint", "Gloss"]
+  for width in [1280, 390, 375, 320] {
+    tab.resize(width, 800)
+    tools = tab.bounding_boxes(css(".tools button"))
+    expect tools.all(tool => tool.y == tools[0].y and tool.x + tool.width <= F64(width))
+    expect not tab.overflows_horizontally(css(".desk, .tools button"))
+  }
+}
+
 test "the lines close up when a wide window is narrowed, and spread out again" {
   tab = test_tabs.open_tab("/?page=15")
   wide = tab.bounding_box(css("#line-13"))

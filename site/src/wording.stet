@@ -27,6 +27,7 @@ fn invite(span: Span) -> Text {
 fn explain(notice: Notice, sheet: Sheet) -> Text {
   match notice {
     :hint(hint) => advise(hint, sheet)
+    :sorted => "Sorted from A to Z."
     :nowhere_to_paint => "First mark the margin, beside the lines that the letter is for."
     :refused(:inked(ending)) => "{ending} is already inked, so it can't move."
     :refused(:used_twice(letter)) =>

@@ -84,6 +84,7 @@
   box-shadow: none;
 }
 
+.tools button { gap: 0.25rem; padding-inline: 0.2rem }
 .tools button:enabled:hover, .offers button:not(.onward):hover { background: #ffffff14 }
 .tools button[aria-pressed="true"] { color: var(--gold); background: #e9bf4f22 }
 
@@ -116,6 +117,11 @@
   .streak { font-size: 0.92rem }
   .offers .onward, .offers button:not(.onward), .tools button { min-height: 2.1rem }
   .offers button:not(.onward), .tools button { font-size: 0.8rem }
+}
+
+/* On a small phone, the tools keep to one row by doing without their icons. */
+@media (max-width: 374px) {
+  .tools svg { display: none }
 }
 
 /* The desk stays in reach while a long page scrolls, unless it would hide most of the window. */

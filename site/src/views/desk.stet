@@ -47,6 +47,9 @@ pub view Tools(edit game: Game, shows_gloss: Bool, on.hint, on.gloss) {
     <button disabled={@game.is_untouched()} on.click={@game.start_over()}>
       <Icon name={icons.rotate_ccw}/>"Start over"
     </button>
+    <button disabled={@game.sheet.is_won()} on.click={@game.sort()}>
+      <Icon name={icons.arrow_down_a_z}/>"Sort"
+    </button>
     <button disabled={@game.sheet.is_won()} on.click={on.hint()}>
       <Icon name={icons.lightbulb}/>"Hint"
     </button>

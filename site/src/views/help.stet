@@ -37,6 +37,10 @@ pub view Help(on.close) {
           </li>
           <li>"No letter can be an initial twice."</li>
           <li>"Inked lines, which are black, never move."</li>
+          <li>
+            "Sort puts the lines in order from A to Z, going round inked lines and gilded groups. It "
+            "never costs the seal."
+          </li>
           <li>"An ending with a red flower takes only one letter."</li>
         </ul>
       </section>
