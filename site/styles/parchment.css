@@ -129,9 +129,11 @@
   position: absolute;
   inset: calc(var(--unit) * 4) 0;
   display: flex;
+  flex-wrap: wrap;
+  align-content: center;
   align-items: center;
-  gap: calc(var(--unit) * 3);
-  padding-left: calc(var(--unit) * 6);
+  gap: 0 calc(var(--unit) * 3);
+  padding-inline: calc(var(--unit) * 6) calc(var(--unit) * 27);
   color: var(--sepia);
   background: #fffaeacc;
   border-radius: 2px;
@@ -150,21 +152,20 @@
 .line[aria-pressed="true"] .slip, .held .slip { background: #fff; box-shadow: 0 0 0 2px var(--lapis), 0 5px 12px #5b3d1a77 }
 .inked .slip, .line:disabled .slip { color: var(--ink); background: none; box-shadow: none }
 
-.ending { font-size: calc(var(--unit) * 22); letter-spacing: 0.04em; line-height: 1 }
+.ending { font-size: calc(var(--unit) * 22); letter-spacing: 0.04em; line-height: 0.8 }
+.crowded .ending { font-size: calc(var(--unit) * 18); letter-spacing: 0 }
 .inked .ending { font-weight: 700 }
 .wrong .ending { text-decoration: underline wavy var(--vermilion) 1px; text-underline-offset: 0.16em }
 
 .flower, .grip { display: grid; flex: none; place-items: center; font-size: calc(var(--unit) * 14) }
 .flower { color: var(--vermilion) }
-.grip { align-self: stretch; width: calc(var(--unit) * 24); color: var(--lead) }
+.grip { position: absolute; inset: 0 0 0 auto; width: calc(var(--unit) * 24); color: var(--lead) }
 .inked .grip { color: var(--ink) }
 .line:disabled .grip { visibility: hidden }
 
+/* Fonts differ in width, so a word that has no room beside its ending drops below it. */
 .aside {
   flex: 1;
-  min-width: 0;
-  overflow: clip visible;
-  text-overflow: ellipsis;
   color: var(--verdigris);
   padding-right: 1px;
   font-size: calc(var(--unit) * 14);

@@ -7,14 +7,16 @@ import ../wording
 pub view Slip(sheet: Sheet, row: Size, shows_gloss: Bool) {
   live line = sheet.lines[row]
   live word = wording.word_at(sheet, row)
+  live has_flower = lexicon.takes_one_letter(@line.ending)
 
   <span
     class="slip"
+    class.crowded={@has_flower and @line.ending.size > 5}
     class.reads={sheet.reads(row)}
     class.wrong={@word is not none and not sheet.reads(row)}
   >
     <span class="ending">{@line.ending}</span>
-    if lexicon.takes_one_letter(@line.ending) {
+    if @has_flower {
       <span class="flower" role="img" aria-label="takes only one letter">
         <Icon name={icons.flower}/>
       </span>
