@@ -108,3 +108,11 @@ test "Sort is reached by Tab, and How to play mentions it" {
   tab.click("How to play")
   expect tab.has_text(css("dialog"), "Sort puts the lines in order from A to Z")
 }
+
+test "a line that's sorted into the rows of an earlier swap doesn't slide as that swap did" {
+  tab = open_page("2")
+  swap(tab, "EATHER", "LADE")
+  expect tab.count(css(".line:not([style*='--came-from: 0'])")) == 2
+  tab.click("Sort")
+  expect tab.count(css(".line:not([style*='--came-from: 0'])")) == 0
+}

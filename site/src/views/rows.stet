@@ -1,6 +1,7 @@
 // Each row has two buttons: its place in the margin, and its line.
 import ../drag { Drag }
 import ../game { Game }
+import ../puzzle { Line }
 import ../span { Span }
 import ./pointer { row_pointer }
 import ./slip { Slip }
@@ -8,9 +9,11 @@ import ./slip { Slip }
 // The last fifth of a line is its grip.
 const grip_start = 0.8
 
+data Exchange { rows: Span, lines: List<Line> }
+
 pub view Rows(edit game: Game, shows_gloss: Bool) {
-  // The rows of the latest swap that was made by taps, whose lines slide past each other.
-  var exchanged: Span? = none
+  // The latest swap that was made by taps, whose lines slide past each other.
+  var exchanged: Exchange? = none
 
   live pointer = row_pointer(@game.sheet, on.drop: drop(value))
   live marked = marked_rows(@game, @pointer.drag)
@@ -30,7 +33,8 @@ pub view Rows(edit game: Game, shows_gloss: Bool) {
 
   fn tap_line(row: Size) {
     if @game.selection is :line(other) and not @game.sheet.lines[row].is_inked {
-      @exchanged = Span.between(other, row)
+      lines = @game.sheet.lines
+      @exchanged = Exchange { rows: Span.between(other, row), lines: [lines[other], lines[row]] }
     }
 
     @game.tap_line(row)
@@ -59,7 +63,7 @@ pub view Rows(edit game: Game, shows_gloss: Bool) {
             aria-pressed={@game.selection == :line(row)}
             disabled={@is_won}
             style.--shift={@pointer.drag.map(drag => drag.shift(row, line.is_inked)) else 0.0}
-            style.--came-from={distance_come(@exchanged, row)}
+            style.--came-from={distance_come(@exchanged, line, row)}
             on.pointerdown={
               if line.is_inked or @is_won { return }
               @pointer.press(:line(row), event, event.x > grip_start * event.width)
@@ -105,7 +109,12 @@ fn move_focus(key: KeyEvent, column: Str, row: Size, rows: Size) {
   key.prevent_default()
 }
 
-fn distance_come(exchanged: Span?, row: Size) -> Int {
-  span = exchanged else return 0
+fn distance_come(exchanged: Exchange?, line: Line, row: Size) -> Int {
+  exchange = exchanged else return 0
+
+  // Sort may since have put other lines in those rows.
+  if not exchange.lines.has(line) { return 0 }
+
+  span = exchange.rows
   if row == span.top { span.bottom - row } else if row == span.bottom { span.top - row } else { 0 }
 }
