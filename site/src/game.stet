@@ -3,7 +3,7 @@ import extra/undo
 import ./hints { Hint }
 import ./letters { Letter }
 import ./margin { Initial, with_letter, without_letter }
-import ./sheet { Refusal, Sheet, is_legal, is_true_of }
+import ./sheet { Refusal, Sheet, is_in_order, is_legal, is_true_of, keeps_its_row }
 import ./span { Span }
 
 pub type Selection = nothing | line(Size) | margin(Span)
@@ -154,6 +154,32 @@ pub fn Game.swap(edit self, one: Size, other: Size) {
 }
 
 pub fn Game.sort(edit self) {
+  spec before = old @sheet
+  claim if not before.is_won() {
+    if is_in_order(before.lines, before) {
+      @notice == :refused(:already_in_order)
+    } else {
+      is_in_order(@sheet.lines, before) and (@sheet.is_won() or @notice == :sorted)
+    }
+  }
+
+  claim every row, line in before.lines {
+    if keeps_its_row(before, row) { @sheet.lines[row] == line }
+  }
+
+  claim every letter in Letter.all {
+    if before.is_finished(letter) { @sheet.is_finished(letter) }
+  }
+
+  claim @sheet.margin == before.margin
+
+  // Only a page with one leaf has a mark afterward, as it does after any move.
+  claim if @sheet != before {
+    @hinted is none
+      and @vouched_rows == 0
+      and (@selection == :nothing or before.puzzle.allowance == 1)
+  }
+
   if @sheet.is_won() { return }
 
   @make_move(:nothing, sheet => sheet.sort())

@@ -80,20 +80,71 @@ pub fn Sheet.swap(edit self, one: Size, other: Size) {
   @lines.swap(one, other)
 }
 
+// Whether a row's line is inked, or is beside an initial that completes all its lines.
+pub spec fn keeps_its_row(sheet: Sheet, row: Int) -> Bool {
+  sheet.lines[row].is_inked
+    or (sheet.margin.letters[row] is some(letter) and sheet.is_finished(letter))
+}
+
+// Whether these lines run from A to Z, leaving out the rows that are kept on this sheet.
+pub spec fn is_in_order(lines: [Line], sheet: Sheet) -> Bool {
+  every below in 0..lines.size {
+    every top in 0..below {
+      keeps_its_row(sheet, top)
+        or keeps_its_row(sheet, below)
+        or lines[top].ending <= lines[below].ending
+    }
+  }
+}
+
 // Puts the lines in order from A to Z, going round those that are inked or in a gilded group.
 pub fn Sheet.sort(edit self) {
+  spec before = old self
+  claim is_in_order(@lines, before)
+  claim every row, line in before.lines {
+    if keeps_its_row(before, row) { @lines[row] == line }
+  }
+
+  claim fails == is_in_order(before.lines, before)
+  claim if fails refusal { refusal == :already_in_order and identical(self, before) }
+  claim identical(self, Sheet { ..before, lines: @lines })
+
+  // No gilded initial loses its gold.
+  claim every letter in Letter.all {
+    if before.is_finished(letter) { @is_finished(letter) }
+  }
+
   // This is settled first, since a group may become finished while the lines are moving.
   is_loose = List.filled_by(@lines.size, row => @is_loose(row))
   var lines = copy @lines
   for top in 0..lines.size {
+    invariant are_least(lines, is_loose, top)
+    invariant lines == @lines or not is_in_order(@lines, before)
+
     if not is_loose[top] { continue }
     for below in top + 1..lines.size {
+      invariant are_least(lines, is_loose, top)
+      invariant every row in top..below {
+        if is_loose[row] { lines[top].ending <= lines[row].ending }
+      }
+
+      invariant lines == @lines or not is_in_order(@lines, before)
+
       if is_loose[below] and lines[below].ending < lines[top].ending { lines.swap(top, below) }
     }
   }
 
   if lines == @lines { fail Refusal.already_in_order }
   @lines = lines
+}
+
+// Whether each loose line in the first few rows belongs above all the loose lines below it.
+spec fn are_least(lines: [Line], is_loose: [Bool], rows: Int) -> Bool {
+  every top in 0..rows {
+    every below in top..lines.size {
+      if is_loose[top] and is_loose[below] { lines[top].ending <= lines[below].ending }
+    }
+  }
 }
 
 fn Sheet.is_loose(self, row: Size) -> Bool {
