@@ -83,6 +83,7 @@ proof fn next_line_is_free(sheet: Sheet, target: Sheet, endings: [Text], at: Int
   require 0 <= at < endings.size
   claim can_fetch(sheet, endings[at], at)
 
+  // The target has the same lines in another order, so the page has no ending twice either.
   permutation_distinct(target.lines, sheet.puzzle.lines, line => line.ending)
   prove target.lines.all_distinct(line => line.ending)
   prove every row, line in sheet.lines {
