@@ -1,8 +1,9 @@
 // What happens when the saved text isn't as the game wrote it.
 import random { Rng }
 import test_tabs { BrowserTab, css }
-import ./app { initials, is_gilded, paint }
+import ./app { initials, is_gilded, open_page, paint }
 import ./record { has_seal, verdict }
+import ./streak { solve, streak_shown }
 
 with test_tabs
 
@@ -249,4 +250,56 @@ test "help that can't be saved yet is kept beside an old text and one that was s
   tab.set_storage_full(true)
   for button in ["Hint", "B"] { tab.click(button) }
   expect verdict(tab) == "With 1 hint"
+}
+
+fn spoil_saved(tab: BrowserTab, sound: Str, spoiled: Str, is_heard: Bool = true) {
+  saved = tab.stored(:local, storage_key) else ""
+  expect saved.contains(sound)
+  tab.store(:local, storage_key, saved.replace(sound, spoiled), is_heard: is_heard)
+}
+
+fn expect_today_won_unaided(tab: BrowserTab) {
+  tab.visit("/?page=2027-03-01")
+  expect verdict(tab) == "Unaided" and streak_shown(tab) == "Streak: 1 day. Best: 1 day."
+}
+
+test "a move in a tab that was left open on a damaged page keeps the wins and help since" {
+  first = open_page("1")
+  first.click("B")
+  first.visit("/?page=short-1")
+  first.click("Sort")
+  first.visit("/?page=1")
+  spoil_saved(first, `"HEAT"`, `"XEAT"`)
+  second = open_page("short-1")
+  expect tells_of_damage(second)
+
+  first.visit("/?page=2027-03-01")
+  _ = solve(first, "2027-03-01")
+  first.visit("/?page=3")
+  first.click("Hint")
+  for row in [0, 1] { second.press_in(css("#line-{row}"), "enter") }
+  expect second.is_enabled("Undo") and not tells_of_damage(second)
+
+  expect_today_won_unaided(first)
+  first.visit("/?page=3")
+  _ = solve(first, "3")
+  expect verdict(first) == "With 1 hint"
+}
+
+// Back brings a page out of the browser's cache as it was, having heard of no write meanwhile.
+test "nor does a move after Back lose the win that was saved just before the damage" {
+  (tab, ahead) = (open_page("1"), test_tabs.open_blank_tab(browser: "ahead"))
+  tab.click("B")
+  tab.visit("/?page=4")
+  tab.click("Sort")
+  tab.visit("/?page=2")
+
+  ahead.store(:local, storage_key, tab.stored(:local, storage_key))
+  ahead.visit("/?page=2027-03-01")
+  _ = solve(ahead, "2027-03-01")
+  spoil_saved(ahead, `"OTION"`, `"XTION"`)
+  tab.store(:local, storage_key, ahead.stored(:local, storage_key), is_heard: each(false, true))
+
+  tab.click("Sort")
+  expect_today_won_unaided(tab)
 }
