@@ -3,7 +3,9 @@ import random { Rng }
 import test_tabs { BrowserTab, css }
 import ./app { initials, is_gilded, open_page, paint }
 import ./record { has_seal, verdict }
+import ./salvage
 import ./streak { solve, streak_shown }
+import ./visits { win }
 
 with test_tabs
 
@@ -302,4 +304,63 @@ test "nor does a move after Back lose the win that was saved just before the dam
 
   tab.click("Sort")
   expect_today_won_unaided(tab)
+}
+
+// What the saved text has for each page but these, as it's written.
+fn entries_except(tab: BrowserTab, ids: [Text]) -> List<Text> {
+  text = tab.stored(:local, storage_key) else ""
+  scraps = salvage.lists(text) + salvage.objects(text).filter(it => it.value.contains(`"page"`))
+  scraps.filter(it => not ids.has(it.id)).map(it => "{it.id}:{it.value}").sorted()
+}
+
+fn play_at_random(tab: BrowserTab, edit rng: Rng) {
+  match rng.below(5) {
+    0 | 1 => if tab.is_enabled("Sort") { tab.click("Sort") }
+    2 => if tab.is_enabled("Start over") { tab.click("Start over") }
+    3 => for key in ["escape", "?"] { tab.press(key) }
+    else => win(tab)
+  }
+}
+
+test "whatever a tab has read, missed or failed to save, it changes no other sound page's entries" {
+  set_time_limit(5m)
+  var rng = random.new(each(0..8)), spoiled = List<Text>()
+  ids: List<Text> = ["1", "3", "4", "short-1"]
+  tabs = ids.map(id => open_page(id))
+  away = test_tabs.open_blank_tab(browser: "away")
+  for _ in 0..30 {
+    number = rng.below(ids.size)
+    (tab, id) = (tabs[number], ids[number])
+    before = entries_except(tab, spoiled + [id])
+    match rng.below(8) {
+      0 | 1 => {
+        work = "\"{id}\":[\{\"ending\":\""
+        if tab.stored(:local, storage_key)?.contains(work) == true {
+          spoil_saved(tab, work, work + ["X", `"`][rng.below(2)], is_heard: rng.chance(0.5))
+          spoiled.push(id)
+        }
+      }
+      2 => {
+        away.store(:local, storage_key, tab.stored(:local, storage_key))
+        away.visit("/?page={id}")
+        play_at_random(away, edit rng)
+        tab.store(:local, storage_key, away.stored(:local, storage_key), is_heard: false)
+      }
+      3 => {
+        tab.set_storage_full(true)
+        play_at_random(tab, edit rng)
+        tab.set_storage_full(false)
+      }
+      4 => tab.reload()
+      else => play_at_random(tab, edit rng)
+    }
+
+    expect entries_except(tab, spoiled + [id]) == before
+    spoiled.retain(it => is_work_spoiled(tab, it))
+  }
+}
+
+fn is_work_spoiled(tab: BrowserTab, id: Str) -> Bool {
+  text = tab.stored(:local, storage_key) else ""
+  ["X", `"`].any(mark => text.contains("\"{id}\":[\{\"ending\":\"{mark}"))
 }
