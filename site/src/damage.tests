@@ -364,3 +364,14 @@ fn is_work_spoiled(tab: BrowserTab, id: Str) -> Bool {
   text = tab.stored(:local, storage_key) else ""
   ["X", `"`].any(mark => text.contains("\"{id}\":[\{\"ending\":\"{mark}"))
 }
+
+test "a move that puts back just what the damage took is saved" {
+  tab = open_page("4")
+  tab.click("Sort")
+  sound = tab.stored(:local, storage_key)
+  spoil_saved(tab, `"OTION"`, `"XTION"`)
+  expect tells_of_damage(tab) and tab.is_disabled("Start over")
+  tab.click("Sort")
+  expect not tells_of_damage(tab) and tab.stored(:local, storage_key) == sound
+  expect tab.stored(:local, "{storage_key}.unread")?.contains(`"XTION"`) == true
+}

@@ -13,9 +13,8 @@ const storage_key = "one-golden-initial"
 // The book's, and those of any other pages that this tab has opened.
 var puzzles = progress.book_puzzles
 
-// Damaged text is unreadable to `saved`, which sets it aside at the next save. Until then, what can
-// be salvaged stands in for it. The default is none since a slot doesn't save a value that it
-// already has, and Start over may leave an empty Progress to put in the damaged text's place.
+// Saves go through `saved`, which first sets aside any text that it can't read. Reads go through
+// `raw`, since `saved` holds on to an old value while the text is damaged or a save has failed.
 live saved = storage.slot<Progress?>(storage_key, none, from_text: if_intact(_, @puzzles))
 live raw = storage.slot(storage_key, "", from_text: as_it_is)
 live set_aside = storage.slot("{storage_key}.unread", "", from_text: as_it_is)
@@ -26,12 +25,28 @@ fn if_intact(text: Str, known: Puzzles) -> Progress?? {
 
 fn as_it_is(text: Str) -> Text? { text }
 
-pub live so_far = match @saved.value {
-  some(intact) => intact.with_records_restored(@set_aside.value)
-  none => progress.salvage(@raw.value, @puzzles)
+live intact: Progress? = if @raw.found is some(text) {
+  progress.read_intact(text, @puzzles)
+} else {
+  Progress()
 }
 
-pub live is_damaged = @saved.is_unreadable
+pub live is_damaged = @intact is none
+
+live stored =
+  (@intact else progress.salvage(@raw.value, @puzzles)).with_records_restored(@set_aside.value)
+
+// The text that this tab last tried to replace. What couldn't be saved lasts only as long as that
+// does, or saving it later would erase what has been saved since.
+var replaced = ""
+
+live unsaved: Progress? = if @saved.has_failed and @raw.value == @replaced {
+  @saved.value
+} else {
+  none
+}
+
+pub live so_far = @unsaved else @stored
 
 live named = Folio.read(router.query("page") else "")
 
@@ -66,7 +81,17 @@ fn change(make_change: fn(edit Progress)) {
   read_again()
   var next = if @is_damaged { @so_far.sound_part(@puzzles) } else { copy @so_far }
   make_change(edit next)
-  if next != @so_far { @saved.set(next) }
+  if next == @so_far { return }
+
+  // A slot doesn't save the value that it's holding, which this move may have just made again.
+  if @saved.value == next { save(@so_far) }
+  save(next)
+}
+
+fn save(take newest: Progress) {
+  @replaced = @raw.value
+  @saved.set(newest)
+  @raw.read_again()
 }
 
 pub fn turn_to(page: Folio) { router.push("?page={page.id()}") }

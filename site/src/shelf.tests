@@ -210,3 +210,14 @@ test "a page can be played when nothing can be saved, even if storage is damaged
   tab.click("Undo")
   expect initials(tab) == "Q....."
 }
+
+test "a tab that once couldn't save doesn't erase what another has saved since" {
+  (one, other) = (open_page("3"), open_page("1"))
+  one.set_storage_full(true)
+  one.click("Sort")
+  one.set_storage_full(false)
+  other.click("B")
+  paint(one, "D", 1, 1)
+  for tab in [one, other] { tab.reload() }
+  expect initials(one) == "D....." and initials(other) == "BBB"
+}
