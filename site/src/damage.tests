@@ -1,6 +1,6 @@
 // What happens when the saved text isn't as the game wrote it.
 import random { Rng }
-import test_tabs { BrowserTab, css }
+import test_tabs { BrowserTab, css, wait }
 import ./app { initials, is_gilded, open_page, paint }
 import ./record { has_seal, verdict }
 import ./salvage
@@ -374,4 +374,35 @@ test "a move that puts back just what the damage took is saved" {
   tab.click("Sort")
   expect not tells_of_damage(tab) and tab.stored(:local, storage_key) == sound
   expect tab.stored(:local, "{storage_key}.unread")?.contains(`"XTION"`) == true
+}
+
+test "a day's initials under the next day's date are damage, and cost neither day its result" {
+  set_time_limit(120s)
+  tab = test_tabs.open_blank_tab()
+  for date in ["2027-03-01", "2027-03-02"] {
+    tab.visit("/?page={date}")
+    _ = solve(tab, date)
+    wait(24h)
+  }
+
+  spoil_saved(tab, `"2027-03-02":["`, `"2027-03-03":["`)
+  tab.visit(each("/?page=2027-03-03", "/?page=1"))
+  expect tells_of_damage(tab)
+  tab.click("Calendar")
+  expect streak_shown(tab, within: ".calendar") == "Streak: 2 days. Best: 2 days."
+  tab.click("March 3, untouched")
+  _ = solve(tab, "2027-03-03")
+  expect verdict(tab) == "Unaided" and streak_shown(tab) == "Streak: 3 days. Best: 3 days."
+  tab.visit("/?page=2027-03-02")
+  expect verdict(tab) == "Unaided" and not tells_of_damage(tab)
+}
+
+test "so are one page's initials under another's number" {
+  tab = open_page("1")
+  tab.click("B")
+  spoil_saved(tab, `"1":["b"]`, `"3":["b"]`)
+  tab.visit("/?page=3")
+  expect tells_of_damage(tab) and finished(tab) == "1 of 15 finished"
+  _ = solve(tab, "3")
+  expect verdict(tab) == "Unaided" and finished(tab) == "2 of 15 finished"
 }
