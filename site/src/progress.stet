@@ -237,8 +237,25 @@ pub type Puzzles = Map<Text, Puzzle>
 
 pub const book_puzzles: Puzzles = Map.of(folio.bound_pages(), it => (it.id(), it.entry().puzzle))
 
+// Whether the rules let this page be won with just these initials.
+spec fn is_a_win(letters: [Letter], puzzle: Puzzle) -> Bool {
+  any sheet: Sheet {
+    sheet.puzzle == puzzle
+      and sheet.is_won()
+      and every letter in Letter.all { letters.has(letter) == sheet.margin.letters.has(letter) }
+  }
+}
+
+spec fn has_no_false_win(progress: Progress, puzzles: Puzzles) -> Bool {
+  every id, letters in progress.winning_initials {
+    if puzzles.get(id) is some(puzzle) { is_a_win(letters, puzzle) }
+  }
+}
+
 // Reads saved text, or gives none if any of it is damaged.
 pub fn read_intact(text: Str, puzzles: Puzzles) -> Progress? {
+  claim if result is some(intact) { has_no_false_win(intact, puzzles) }
+
   progress = try json.try_decode<Progress>(text)
 
   // That skips a name that's been garbled. The strict reader would add a quarter to the download.
@@ -249,6 +266,8 @@ pub fn read_intact(text: Str, puzzles: Puzzles) -> Progress? {
 // All that can still be read of damaged text. If damage has given an entry another page's id, that
 // page keeps the one that suits it.
 pub fn salvage(text: Str, puzzles: Puzzles) -> Progress {
+  claim has_no_false_win(result, puzzles)
+
   var progress = Progress()
   for scrap in lists(text) {
     page = Folio.read(scrap.id) else continue
@@ -297,6 +316,8 @@ fn could_win(letters: [Letter], puzzle: Puzzle) -> Bool {
 
 // Leaves out the entries that are empty, name no page, or don't fit their page.
 pub fn Progress.sound_part(self, puzzles: Puzzles) -> Progress {
+  claim has_no_false_win(result, puzzles)
+
   // No page loses its win, or any work that could be resumed, whatever the other entries hold.
   claim every page: Folio {
     if is_page_id(page.id()) { result.initials_of(page) == @initials_of(page) }

@@ -1,4 +1,6 @@
 import ./damage { kept_pages, record_entries, text_with_records }
+import ./folio { sample_folios }
+import ./solver
 import ./span { Span }
 
 const page = Folio.bound(2)
@@ -188,4 +190,33 @@ test "a result that has lost its date isn't fixed afresh by another win" {
   found.record(:bound(4), won, Sheet(won.puzzle), today)
   found.record(:bound(4), Sheet(won.puzzle), won, today)
   expect won.is_won() and found.has_won(:bound(4)) and found.result_of(:bound(4)) is none
+}
+
+fn is_believed(letters: [Letter], folio: Folio, known: Puzzles) -> Bool {
+  var progress = Progress()
+  progress.winning_initials[folio.id()] = letters
+  text = json.encode(progress)
+  is_intact = read_intact(text, known) is not none
+  expect salvage(text, known).has_won(folio) == is_intact
+  is_intact
+}
+
+fn spelled(letters: [Letter]) -> Text { letters.map(it => it.capital()).sorted().join("") }
+
+// The near misses are those that the ink rules out, and those with a letter too few or too many.
+test "saved initials are believed just if they win their page" {
+  set_time_limit(120s)
+  for folio in sample_folios() {
+    fresh = folio.entry().puzzle
+    known = Map.of([folio], it => (it.id(), copy fresh))
+    wins = solver.answers(fresh).map(answer => answer.groups.map(group => group.letter))
+    for letters in wins { expect is_believed(letters, folio, known) }
+
+    for groups in solver.groupings(fresh) {
+      letters = groups.map(group => group.letter)
+      for tried in [copy letters, letters[1..] + [:x], letters + [:x], letters + letters[..1]] {
+        expect is_believed(tried, folio, known) == wins.any(it => spelled(it) == spelled(tried))
+      }
+    }
+  }
 }
