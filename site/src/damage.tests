@@ -2,8 +2,10 @@
 import random { Rng }
 import test_tabs { BrowserTab, css, wait }
 import ./app { initials, is_gilded, open_page, paint }
+import ./folio { Folio }
 import ./record { has_seal, verdict }
 import ./salvage
+import ./solver
 import ./streak { solve, streak_shown }
 import ./visits { win }
 
@@ -16,6 +18,17 @@ pub fn open_with(saved: Str, address: Str) -> BrowserTab {
   tab.store(:local, storage_key, saved)
   tab.visit(address)
   tab
+}
+
+// What the game saved before there were results, if these pages were won and then started over.
+pub fn old_wins(ids: [Text]) -> Text {
+  entries = ids.map(id => {
+    puzzle = Folio.read(id)?.entry().puzzle else panic("that's a page")
+    winners = solver.answers(puzzle)[0].groups.map(group => Text(group.letter.name))
+    Kept { id, words: "", winners }.win_entry()
+  })
+
+  `{"work":{},"winning_initials":{` + entries.join(",") + "}}"
 }
 
 fn tells_of_damage(tab: BrowserTab) -> Bool { tab.is_visible("Some saved work couldn't be read.") }
@@ -405,4 +418,28 @@ test "so are one page's initials under another's number" {
   expect tells_of_damage(tab) and finished(tab) == "1 of 15 finished"
   _ = solve(tab, "3")
   expect verdict(tab) == "Unaided" and finished(tab) == "2 of 15 finished"
+}
+
+test "a move in a tab that hadn't heard of a false win sets it aside" {
+  tab = open_page("2")
+  false_win = old_wins(["2027-02-28"]).replace("2027-02-28", "2027-03-01")
+  tab.store(:local, storage_key, false_win, is_heard: false)
+  tab.click("Sort")
+  expect tab.stored(:local, "{storage_key}.unread") == false_win
+  tab.click("Calendar")
+  tab.click("March 1, untouched")
+  _ = solve(tab, "2027-03-01")
+  expect verdict(tab) == "Unaided" and not tells_of_damage(tab)
+}
+
+test "a false win that came with its finished work is found when its page is opened" {
+  leaf = kept_pages[3]
+  saved = `{"work":{` + leaf.work_entry() + `},"winning_initials":{` + leaf.win_entry() + "}}"
+  tab = open_with(saved.replace(leaf.id, "2027-03-01"), "/?page=2")
+  if each(false, true) { tab.click("Sort") }
+  tab.click("Calendar")
+  tab.click(css("a[href='?page=2027-03-01']"))
+  expect tells_of_damage(tab)
+  _ = solve(tab, "2027-03-01")
+  expect verdict(tab) == "Unaided"
 }

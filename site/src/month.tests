@@ -1,6 +1,6 @@
 import test_tabs { BrowserTab, css, open_tab, wait }
 import ./app { open_page }
-import ./damage { open_with }
+import ./damage { old_wins, open_with }
 import ./record { has_seal, verdict }
 import ./streak { solve, streak_shown }
 import ./visits { win }
@@ -144,7 +144,7 @@ test "a tab that's left open into another month opens the calendar at that one" 
 }
 
 test "a day that was won before there were results is finished, but not on time" with test_tabs {
-  tab = open_with(`{"work":{},"winning_initials":{"1":["b"],"2027-02-28":["b"]}}`, "/")
+  tab = open_with(old_wins(["1", "2027-02-28"]), "/")
   expect tab.count(css(".warning")) == 0
   tab.click("Calendar")
   tab.click("Previous month")

@@ -9,6 +9,7 @@ import ./record { Aid, Record }
 import ./replay { replay }
 import ./salvage { lists, names, objects }
 import ./sheet { Sheet }
+import ./solver
 
 data Row is Json { ending: Text, letter: Letter? = none }
 
@@ -231,8 +232,16 @@ pub fn Progress.unfinished_pages(self) -> List<Folio> {
   folio.bound_pages().filter(page => not @has_won(page))
 }
 
-// Some pages' puzzles, by id. Composing a page takes a moment, so the work on any other page is
-// trusted to fit it.
+// The pages that count as won by their initials alone, with no result or finished work to agree.
+pub fn Progress.unconfirmed_wins(self) -> List<Folio> {
+  @winning_initials.keys()
+    .filter(id => @records.get(id)?.won_on is none)
+    .filter_map(id => Folio.read(id))
+    .filter(page => not @is_begun(page) or @is_under_way(page))
+}
+
+// Some pages' puzzles, by id. Composing a page takes a moment, so the work and initials of any
+// other page are trusted to fit it.
 pub type Puzzles = Map<Text, Puzzle>
 
 pub const book_puzzles: Puzzles = Map.of(folio.bound_pages(), it => (it.id(), it.entry().puzzle))
@@ -310,18 +319,34 @@ pub fn Progress.with_records_restored(take self, set_aside: Str) -> Progress {
 }
 
 fn could_win(letters: [Letter], puzzle: Puzzle) -> Bool {
-  letters.size <= puzzle.allowance
-    and puzzle.lines.all(line => letters.any(it => lexicon.is_word(it, line.ending)))
+  claim if result { is_a_win(letters, puzzle) }
+
+  for answer in solver.answers(puzzle) {
+    if answer.groups.size != letters.size { continue }
+    if not answer.groups.all(group => letters.has(group.letter)) { continue }
+
+    sheet = answer.played(puzzle) else continue
+    if sheet.is_won() and Letter.all.all(it => letters.has(it) == sheet.margin.letters.has(it)) {
+      return true
+    }
+  }
+
+  false
 }
 
 // Leaves out the entries that are empty, name no page, or don't fit their page.
 pub fn Progress.sound_part(self, puzzles: Puzzles) -> Progress {
   claim has_no_false_win(result, puzzles)
 
-  // No page loses its win, or any work that could be resumed, whatever the other entries hold.
-  claim every page: Folio {
-    if is_page_id(page.id()) { result.initials_of(page) == @initials_of(page) }
+  // No page loses initials that could win it, or any work that could be resumed, whatever the other
+  // entries hold.
+  claim every id, letters in @winning_initials {
+    if is_page_id(id) and not letters.is_empty() and may_win(letters, puzzles.get(id)) {
+      result.winning_initials.get(id) == letters
+    }
   }
+
+  claim every id, letters in result.winning_initials { @winning_initials.get(id) == letters }
 
   claim every id, rows in @work {
     every left: Sheet {
@@ -342,7 +367,9 @@ pub fn Progress.sound_part(self, puzzles: Puzzles) -> Progress {
   sound.work.retain(
     (id, rows) => is_page_id(id) and not rows.is_empty() and may_fit(rows, puzzles.get(id))
   )
-  sound.winning_initials.retain((id, letters) => is_page_id(id) and not letters.is_empty())
+  sound.winning_initials.retain(
+    (id, letters) => is_page_id(id) and not letters.is_empty() and may_win(letters, puzzles.get(id))
+  )
   sound.records.retain(
     (id, record) => is_page_id(id) and record.page == id and not record.is_blank()
   )
@@ -357,4 +384,8 @@ fn may_fit(rows: [Row], puzzle: read Puzzle?) -> Bool {
   }
 
   set_out(rows, puzzle else return true) is not none
+}
+
+fn may_win(letters: [Letter], puzzle: read Puzzle?) -> Bool {
+  could_win(letters, puzzle else return true)
 }

@@ -1,6 +1,7 @@
 // Help and results, as the player gets them.
 import test_tabs { BrowserTab, css, open_tab }
 import ./app { initials, open_page, paint, status, swap, tap_line }
+import ./damage { old_wins }
 import ./visits { win }
 
 with test_tabs
@@ -180,7 +181,7 @@ test "a winning move that's dropped, because the tab had missed a move, fixes no
 
 test "a win from before there were results only says that it's finished, however it's won again" {
   tab = test_tabs.open_blank_tab()
-  tab.store(:local, storage_key, `{"work":{},"winning_initials":{"1":["b"],"2027-02-28":["b"]}}`)
+  tab.store(:local, storage_key, old_wins(["1", "2027-02-28"]))
   tab.visit("/?page=1")
   if each(false, true) { tab.click("Hint") }
   tab.click("B")

@@ -10,7 +10,7 @@ import ./today
 
 const storage_key = "one-golden-initial"
 
-// The book's, and those of any other pages that this tab has opened.
+// The book's, and those of any other pages that this tab has opened or had to check a win on.
 var puzzles = progress.book_puzzles
 
 // Saves go through `saved`, which first sets aside any text that it can't read. Reads go through
@@ -25,10 +25,13 @@ fn if_intact(text: Str, known: Puzzles) -> Progress?? {
 
 fn as_it_is(text: Str) -> Text? { text }
 
-live intact: Progress? = if @raw.found is some(text) {
-  progress.read_intact(text, @puzzles)
-} else {
-  Progress()
+// The text that this tab last saved, which needn't be read back unless there's more to check it by.
+var written: Text? = none
+
+live intact: Progress? = match @raw.found {
+  none => Progress()
+  some(text) if text == @written => @saved.value
+  some(text) => progress.read_intact(text, @puzzles)
 }
 
 pub live is_damaged = @intact is none
@@ -61,8 +64,24 @@ pub fn name_open_page() -> Bool {
   was_broken
 }
 
-// From now on, saved work that doesn't fit this page counts as damage.
-pub fn check_against(page: Folio, puzzle: Puzzle) { @puzzles[page.id()] = puzzle }
+// From now on, saved work or initials that don't fit this page count as damage.
+pub fn check_against(page: Folio, puzzle: Puzzle) {
+  @puzzles[page.id()] = puzzle
+  @written = none
+}
+
+// A false win would show in the calendar and the streak before its page was opened.
+task watch_wins {
+  restart on @stored
+
+  check_wins()
+}
+
+fn check_wins() {
+  for page in @stored.unconfirmed_wins() {
+    if not @puzzles.has(page.id()) { check_against(page, page.entry().puzzle) }
+  }
+}
 
 pub fn keep(page: Folio, seen: Sheet, sheet: Sheet) {
   change(it => it.record(page, seen, sheet, today.read()))
@@ -75,6 +94,7 @@ pub fn read_again() {
   @saved.read_again()
   @raw.read_again()
   @set_aside.read_again()
+  check_wins()
 }
 
 fn change(make_change: fn(edit Progress)) {
@@ -92,6 +112,7 @@ fn save(take newest: Progress) {
   @replaced = @raw.value
   @saved.set(newest)
   @raw.read_again()
+  @written = if @saved.has_failed { none } else { @raw.value }
 }
 
 pub fn turn_to(page: Folio) { router.push("?page={page.id()}") }

@@ -2,6 +2,7 @@ import random
 import test_tabs { css, open_tab }
 import time
 import ./app { endings, initials, is_gilded, open_page, paint, swap }
+import ./damage { old_wins }
 
 with test_tabs
 
@@ -80,9 +81,9 @@ test "the page of the day is today's" {
 }
 
 test "the book only says that it has ended once every page is won" {
-  others = List.filled_by(13, index => "\"{index + 3}\": [\"b\"]").join(",")
+  others = List.filled_by(13, index => "{index + 3}")
   tab = open_page("1")
-  tab.store(:local, "one-golden-initial", "\{\"winning_initials\": \{{others}}}")
+  tab.store(:local, "one-golden-initial", old_wins(others))
   tab.click("B")
   expect not tab.is_visible("Here ends the book. You have illuminated every page.")
   tab.click("Turn the page")
