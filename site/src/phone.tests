@@ -1,5 +1,6 @@
-// What fits on a phone of 390 by 800.
-import test_tabs { BrowserTab, css }
+// What fits on a phone of 390 by 800, and what comes into view on a shorter one.
+import test_tabs { BrowserTab, css, wait }
+import ./app { status }
 import ./streak { solve }
 import ./visits { win }
 
@@ -86,4 +87,51 @@ test "the calendar fits, with a day's marks and with a month of six weeks" {
   expect tab.texts(css(".months h3")) == ["October 2026"]
   for _ in 0..2 { tab.click("Previous month") }
   expect tab.count(css("tbody tr")) == 6 and is_on_screen(tab, "dialog, .day")
+}
+
+fn rows_shown(tab: BrowserTab, height: Int) -> List<Bool> {
+  floor = min(tab.bounding_box(css(".desk")).y, F64(height))
+  tab.bounding_boxes(css(".line")).map(line => line.y >= 0.0 and line.y + line.height <= floor)
+}
+
+// The desk covers this page's last lines.
+fn open_on_short_phone() -> BrowserTab {
+  tab = open_on_phone("15")
+  tab.resize(390, 664)
+  expect rows_shown(tab, 664)[10..].all(shows => not shows)
+  tab
+}
+
+fn hold_first_line_over_desk(tab: BrowserTab) {
+  tab.finger_down(css("#line-0 .grip"), 8.0, 10.0)
+  tab.finger_move(css(".desk"), 300.0, 30.0)
+}
+
+test "a line that's held over the desk of a short phone scrolls the last one into view" {
+  tab = open_on_short_phone()
+  hold_first_line_over_desk(tab)
+  wait(2s)
+  expect tab.texts(css("#line-13 .ending")) == ["IMPLE"] and rows_shown(tab, 664)[13]
+}
+
+test "letting go over the desk any sooner never swaps with a line that's still hidden" {
+  tab = open_on_short_phone()
+  hold_first_line_over_desk(tab)
+  wait(each(0ms, 50ms, 100ms, 150ms))
+  tab.finger_up()
+  row = tab.texts(css(".ending")).find("IELD") else panic("no line is lost")
+  expect rows_shown(tab, 664)[row]
+}
+
+// This uses keys, since a test's tap on the desk would first scroll the page.
+test "each hint's rows show above the desk of a short phone" {
+  tab = open_on_short_phone()
+  for (letter, first, last) in [
+    ("H", 1, 3), ("W", 4, 6), ("G", 7, 9), ("A", 10, 11), ("S", 12, 14),
+  ] {
+    tab.press("?")
+    expect status(tab) == "Try {letter} beside lines {first} to {last}."
+    expect rows_shown(tab, 664)[first - 1..last].all(shows => shows)
+    tab.press(letter.lower_ascii())
+  }
 }
