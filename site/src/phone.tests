@@ -1,8 +1,9 @@
 // What fits on a phone of 390 by 800, and what comes into view on a shorter one.
+import random { Rng }
 import test_tabs { BrowserTab, css, wait }
 import ./app { status }
 import ./streak { solve }
-import ./visits { win }
+import ./visits { follow_hint, win }
 
 with test_tabs
 
@@ -89,8 +90,14 @@ test "the calendar fits, with a day's marks and with a month of six weeks" {
   expect tab.count(css("tbody tr")) == 6 and is_on_screen(tab, "dialog, .day")
 }
 
-fn rows_shown(tab: BrowserTab, height: Int) -> List<Bool> {
-  floor = min(tab.bounding_box(css(".desk")).y, F64(height))
+// How far down the window the rows can be seen.
+fn floor_of(tab: BrowserTab, window: (Int, Int)) -> F64 {
+  (width, height) = window
+  if width < 800 { min(tab.bounding_box(css(".desk")).y, F64(height)) } else { F64(height) }
+}
+
+fn rows_shown(tab: BrowserTab, window: (Int, Int) = (390, 664)) -> List<Bool> {
+  floor = floor_of(tab, window)
   tab.bounding_boxes(css(".line")).map(line => line.y >= 0.0 and line.y + line.height <= floor)
 }
 
@@ -98,7 +105,7 @@ fn rows_shown(tab: BrowserTab, height: Int) -> List<Bool> {
 fn open_on_short_phone() -> BrowserTab {
   tab = open_on_phone("15")
   tab.resize(390, 664)
-  expect rows_shown(tab, 664)[10..].all(shows => not shows)
+  expect rows_shown(tab)[10..].all(shows => not shows)
   tab
 }
 
@@ -111,7 +118,7 @@ test "a line that's held over the desk of a short phone scrolls the last one int
   tab = open_on_short_phone()
   hold_first_line_over_desk(tab)
   wait(2s)
-  expect tab.texts(css("#line-13 .ending")) == ["IMPLE"] and rows_shown(tab, 664)[13]
+  expect tab.texts(css("#line-13 .ending")) == ["IMPLE"] and rows_shown(tab)[13]
 }
 
 test "letting go over the desk any sooner never swaps with a line that's still hidden" {
@@ -119,8 +126,7 @@ test "letting go over the desk any sooner never swaps with a line that's still h
   hold_first_line_over_desk(tab)
   wait(each(0ms, 50ms, 100ms, 150ms))
   tab.finger_up()
-  row = tab.texts(css(".ending")).find("IELD") else panic("no line is lost")
-  expect rows_shown(tab, 664)[row]
+  expect rows_shown(tab)[row_of(tab, "IELD")]
 }
 
 // This uses keys, since a test's tap on the desk would first scroll the page.
@@ -131,7 +137,88 @@ test "each hint's rows show above the desk of a short phone" {
   ] {
     tab.press("?")
     expect status(tab) == "Try {letter} beside lines {first} to {last}."
-    expect rows_shown(tab, 664)[first - 1..last].all(shows => shows)
+    expect rows_shown(tab)[first - 1..last].all(shows => shows)
     tab.press(letter.lower_ascii())
+  }
+}
+
+// The desk covers rows in the first three. It's below them in the fourth, and beside them in the
+// last.
+const short_windows: List<(Int, Int)> = [
+  (390, 664), (320, 568), (600, 520), (700, 390), (1280, 420),
+]
+
+fn scroll_at_random(tab: BrowserTab, edit rng: Rng) {
+  for distance in [-2000, rng.below(500)] { tab.scroll_by(css("html"), 0.0, F64(distance)) }
+}
+
+fn marked_rows(tab: BrowserTab) -> List<Int> {
+  rows = List.filled_by(14, row => Int(row))
+  rows.filter(row => tab.attribute(css("#margin-{row}"), "aria-pressed") == "true")
+}
+
+fn row_of(tab: BrowserTab, ending: Str) -> Int {
+  tab.texts(css(".ending")).find(ending) else panic("no line is lost")
+}
+
+test "wherever a drag is let go, in any window and however it's scrolled, it ends on a row that shows" {
+  set_time_limit(5m)
+  window = short_windows[each(0..5)]
+  var rng = random.new(window.1), moves = 0
+  tab = test_tabs.open_tab("/?page=15")
+  tab.resize(window.0, window.1)
+  for _ in 0..16 {
+    tab.press("escape")
+    scroll_at_random(tab, edit rng)
+    from = rng.sample(
+      List.filled_by(14, row => Int(row)).filter(row => rows_shown(tab, window: window)[row]),
+      1,
+    ).first() else continue
+    (column, ending) = (["line", "margin"][rng.below(2)], tab.texts(css(".ending"))[from])
+    tab.point_at(css("#{column}-{from}"), 20.0, 10.0)
+    tab.pointer_down()
+    y = F64([2, window.1 - 2, rng.below(window.1), rng.below(window.1)][rng.below(4)])
+    tab.point_at(css("#{column}-{from}"), 30.0, y - tab.bounding_box(css("#line-{from}")).y)
+    wait([0ms, 100ms, 1s][rng.below(3)])
+    tab.pointer_up()
+
+    ends = if column == "line" { [row_of(tab, ending)] } else { marked_rows(tab) }
+    last = ends.max_by(row => (row - from).abs()) else continue
+    if last == from { continue }
+    box = tab.bounding_box(css("#line-{last}"))
+    expect 0.0 <= box.y + box.height / 2.0 <= floor_of(tab, window)
+    moves += 1
+  }
+
+  expect moves >= 4
+}
+
+test "in any window and however it's scrolled, a hint shows its rows, and scrolls only if it must" {
+  set_time_limit(5m)
+  window = short_windows[each(0..5)]
+  var rng = random.new(window.1)
+  tab = test_tabs.open_tab("/?page=15")
+  tab.resize(window.0, window.1)
+  for key in ["enter", "z"] { tab.press_in(css("#margin-12"), key) }
+  while tab.is_enabled("Hint") {
+    for _ in 0..2 {
+      scroll_at_random(tab, edit rng)
+      (shown, page) = (rows_shown(tab, window: window), tab.bounding_box(css(".rows")))
+      tab.press("?")
+      words = status(tab).replace(".", "").words().list().map(word => Text(word))
+      named = if words[1] == "swapping" {
+        [row_of(tab, words[2]), row_of(tab, words[4])]
+      } else {
+        marked_rows(tab)
+      }
+
+      (first, last) = (named[0], named[named.size - 1])
+      fit = (floor_of(tab, window) / (page.height / 14.0)).floor().to_int_clamped(0, 14)
+      expect rows_shown(tab, window: window)[first..last + 1].count(it => it)
+        == min(last + 1 - first, fit)
+      if shown[first] and shown[last] { expect tab.bounding_box(css(".rows")) == page }
+    }
+
+    follow_hint(tab)
   }
 }

@@ -73,19 +73,24 @@ test "the bare address becomes the page's own, so Back and a friend both get tha
   expect caption(open_tab(tab.address(), browser: "friend")) == "Page 2 of 15"
 }
 
-// Hints win any page, and a swap's second line is the last word of its hint.
+// Makes the move that the status line hints at. A swap's second line is the last word of its hint.
+pub fn follow_hint(tab: BrowserTab) {
+  words = status(tab).replace(".", "").words().list().map(word => Text(word))
+  if words[1] == "swapping" {
+    row = tab.texts(css(".ending")).find(words[4]) else panic("a hint names a line of the page")
+    tab.press_in(css("#line-{row}"), "enter")
+  } else if words[1] == "page" {
+    tab.press("backspace")
+  } else {
+    tab.press(words[1].lower_ascii())
+  }
+}
+
+// Hints win any page.
 pub fn win(tab: BrowserTab) {
   while tab.is_enabled("Hint") {
     tab.press("?")
-    words = status(tab).replace(".", "").words().list().map(word => Text(word))
-    if words[1] == "swapping" {
-      row = tab.texts(css(".ending")).find(words[4]) else panic("a hint names a line of the page")
-      tab.press_in(css("#line-{row}"), "enter")
-    } else if words[1] == "page" {
-      tab.press("backspace")
-    } else {
-      tab.press(words[1].lower_ascii())
-    }
+    follow_hint(tab)
   }
 }
 
