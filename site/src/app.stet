@@ -14,6 +14,7 @@ import ./views/desk { Alphabet, Gold, Tools }
 import ./views/help { Help }
 import ./views/initials { Paints, Versal }
 import ./views/parchment { Parchment }
+import ./views/scrolling
 import ./wording
 
 // The page has one address and a query, so it can be served from any folder.
@@ -82,6 +83,9 @@ view Scriptorium(open: Folio) {
     }
 
     command.perform(edit @game)
+    if command == :hint and @game.notice is some(:hint(hint)) {
+      scrolling.bring_into_view(hint.span(), @game.sheet.lines.size)
+    }
   }
 
   fn toggle_gloss() {

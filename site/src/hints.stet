@@ -3,6 +3,7 @@ import ./letters { Letter }
 import ./margin { Initial }
 import ./sheet { Sheet }
 import ./solver { Answer }
+import ./span { Span }
 
 pub type Hint =
   // No finished page has this initial.
@@ -35,6 +36,14 @@ pub fn next_hint(sheet: Sheet) -> Hint? {
   misplaced = goal.misplaced(sheet)
   from = try misplaced.first()
   :swap(from, try misplaced.first_where(row => goal.suits(sheet.lines[from].ending, row)))
+}
+
+// The rows from the first that it names to the last.
+pub fn Hint.span(self) -> Span {
+  match self {
+    :dead_end(initial) | :clash(initial) | :place(initial) => initial.span
+    :swap(one, other) => Span.between(one, other)
+  }
 }
 
 // How many rows from the top are known to have the right initials, if this move did as the hint

@@ -1,8 +1,12 @@
 import browser
-import page
 import extra/sortable/dragging
 import ../drag { Drag, Handle }
 import ../sheet { Sheet }
+import ../span { Span }
+import ./scrolling
+
+// How fast hidden rows come out from under the desk, in pixels a millisecond.
+const uncovering_speed = 0.4
 
 // Follows a drag over the element `.rows`. `on.drop` isn't sent for a drag that's called off.
 pub helper row_pointer(sheet: Sheet, on.drop: Drag) {
@@ -29,6 +33,8 @@ pub helper row_pointer(sheet: Sheet, on.drop: Drag) {
   }
 
   fn drop() {
+    // The page may have scrolled since the last frame.
+    follow()
     ended = @drag.take() else return
     @is_press_spent = true
     on.drop(ended)
@@ -40,9 +46,17 @@ pub helper row_pointer(sheet: Sheet, on.drop: Drag) {
   }
 
   fn follow() {
-    box = page.rect(".rows") else return
-    depth = (@gesture.pointer.y - box.y) / box.height
-    if edit @drag is some(drag) { drag.move_to(depth, sheet.lines.size) }
+    sight = scrolling.measure(sheet.lines.size) else return
+    pointer = copy @gesture.pointer.y
+    if edit @drag is some(drag) { drag.move_to(pointer, sight) }
+  }
+
+  fn scroll_if_over_desk(elapsed: F64) {
+    sight = scrolling.measure(sheet.lines.size) else return
+    hidden = sight.scroll_to_show(Span.at(sight.rows - 1))
+    if @gesture.pointer.y >= sight.floor and hidden > 0.0 {
+      scrolling.scroll_down(min(hidden, (elapsed * uncovering_speed).ceil()))
+    }
   }
 
   task keep_up {
@@ -55,7 +69,9 @@ pub helper row_pointer(sheet: Sheet, on.drop: Drag) {
     var last_frame = await Window.next_frame()
     loop {
       now = await Window.next_frame()
-      @gesture.scroll_near_edges(element, min(now - last_frame, 50.0))
+      elapsed = min(now - last_frame, 50.0)
+      @gesture.scroll_near_edges(element, elapsed)
+      scroll_if_over_desk(elapsed)
       last_frame = now
       follow()
     }

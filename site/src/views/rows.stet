@@ -20,10 +20,11 @@ pub view Rows(edit game: Game, shows_gloss: Bool) {
   live is_won = @game.sheet.is_won()
 
   fn drop(ended: Drag) {
+    to = ended.row else return
     @exchanged = none
     match ended.handle {
-      :line(from) if ended.has_left_row => @game.swap(from, ended.row)
-      :margin(from) if ended.has_left_row => @game.sweep(from, ended.row)
+      :line(from) if ended.has_left_row => @game.swap(from, to)
+      :margin(from) if ended.has_left_row => @game.sweep(from, to)
 
       // A tap with an unsteady hand is still a tap.
       :line(from) => tap_line(from)
@@ -89,7 +90,7 @@ pub view Rows(edit game: Game, shows_gloss: Bool) {
 
 // During a drag along the margin, the mark shows what letting go would do.
 fn marked_rows(game: Game, drag: Drag?) -> Span? {
-  if drag is some(Drag { handle: :margin(from), row, has_left_row: true, .. }) {
+  if drag is some(Drag { handle: :margin(from), row: some(row), has_left_row: true, .. }) {
     return game.swept(from, row)
   }
 
