@@ -2,6 +2,7 @@
 import test_tabs { BrowserTab, css, open_tab }
 import ./app { initials, open_page, paint, status, swap, tap_line }
 import ./damage { old_wins }
+import ./streak { solve }
 import ./visits { win }
 
 with test_tabs
@@ -206,4 +207,21 @@ test "How to play says how a seal and a streak are lost" {
     "One hint, or one look at the gloss, gives up that page's seal",
   )
   expect tab.has_text(css("dialog"), "A missed day ends the streak.")
+}
+
+test "a hint outlasts Ctrl+Z with nothing to undo, and isn't counted again" {
+  (id, letter) = each(("1", "b"), ("3", "q"))
+  tab = open_page(id)
+  for key in ["?", "ctrl+z", "?", letter] { tab.press(key) }
+  expect saved(tab).contains(`"hints":1,`)
+    and initials(tab).starts_with(letter.upper_ascii().repeat(3))
+  if id == "1" { expect verdict(tab) == "With 1 hint" }
+}
+
+test "a hint outlasts choosing the letter that's already there, and isn't counted again" {
+  tab = open_page("3")
+  paint(tab, "Z", 1, 2)
+  for button in ["Hint", "Z", "Hint", "Scrape away the initial"] { tab.click(button) }
+  _ = solve(tab, "3")
+  expect verdict(tab) == "With 1 hint"
 }
