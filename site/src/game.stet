@@ -33,6 +33,10 @@ pub type Game {
   claim every pub method except [ask_for_hint] {
     @hinted is none or (@hinted == old @hinted and @sheet == old @sheet)
   }
+  // It outlasts every press that leaves the lines, the initials and the mark as they were.
+  claim every pub method except [ask_for_hint] {
+    if @sheet == old @sheet and @selection == old @selection { @hinted == old @hinted }
+  }
   // What a hint vouches for lasts just until the next move, and no move without a hint starts it.
   claim every pub method except [undo] {
     if @sheet == old @sheet {

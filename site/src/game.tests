@@ -343,3 +343,43 @@ test "a sort that happens to make a hinted swap vouches for nothing" {
   expect game.sheet.lines[0].ending == "ASTLE" and game.is_hint_new()
   expect advice(game) == "QRAGON isn't in the word list. Swap that line, or change its initial."
 }
+
+// Undo with nothing to undo, and each letter that all the marked rows have, unless it's the hint's.
+fn idle_presses(game: Game) -> List<Gesture> {
+  span = match game.selection {
+    :margin(marked) => marked
+    :line(row) => Span.at(row)
+    :nothing => panic("a hint marks what it's about")
+  }
+
+  var presses: List<Gesture> = if game.can_undo() { [] } else { [:undo] }
+  for initial in game.sheet.margin.initials() {
+    is_hinted = game.hinted is some(:place(it)) and it.letter == initial.letter
+    if initial.span.has(span.top) and initial.span.has(span.bottom) and not is_hinted {
+      presses.push(:choose(u8(Int(initial.letter))))
+    }
+  }
+
+  presses
+}
+
+test "a press that changes nothing leaves any hint just as it was, ready for its one tap" (
+  page: EarlyPage,
+  gestures: List<Gesture>,
+) {
+  set_time_limit(120s)
+  var game = Game(Sheet(book.entries[page].puzzle))
+  for gesture in gestures + List.filled(6, Gesture.follow_hint) {
+    if game.sheet.is_won() { return }
+
+    var hinted = copy game
+    hinted.ask_for_hint()
+    for press in idle_presses(hinted) {
+      var pressed = copy hinted
+      pressed.perform(press)
+      expect pressed == hinted
+    }
+
+    game.perform(gesture)
+  }
+}

@@ -99,7 +99,6 @@ test "whatever three tabs do, a result is all the help that any of them had befo
       }
       5 | 6 => {
         tab.press("ctrl+z")
-        has_hint[number] = false
         if number == last_mover and undoable.pop() is some(earlier) { letter = earlier }
         if letter != before { has_hint.fill(false) }
         continue
@@ -116,7 +115,6 @@ test "whatever three tabs do, a result is all the help that any of them had befo
       else => if not is_won {
         letter = if step > 15 { "b" } else { "x" }
         tab.press(letter)
-        has_hint[number] = false
       }
     }
 
