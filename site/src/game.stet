@@ -60,13 +60,20 @@ pub type Game {
   claim every pub method except [undo, start_over] {
     if (old @sheet).is_won() { identical(@sheet, old @sheet) }
   }
-  claim if @sheet.is_won() { @selection == :nothing and @notice is none }
+  claim if @sheet.is_won() {
+    @selection == :nothing and @notice is none and @hinted is none
+  }
+
+// Whether there's no message, but for the words of a hint that still lasts.
+spec fn has_no_news(game: Game) -> Bool {
+  if game.hinted is some(hint) { game.notice == :hint(hint) } else { game.notice is none }
+}
 
 // What asking for these initials has to lead to. The player gets them if they're legal, and is told
 // why not if they aren't.
 spec fn is_outcome(before: Sheet, letter: Letter, wanted: [Letter?], after: Game) -> Bool {
   if is_legal(wanted, before.puzzle.allowance) {
-    after.sheet.margin.letters == wanted and after.notice is none
+    after.sheet.margin.letters == wanted and has_no_news(after)
   } else {
     after.notice is some(:refused(why)) and is_true_of(why, letter, wanted, before.puzzle.allowance)
   }
@@ -81,7 +88,7 @@ spec fn is_swap_outcome(before: Sheet, one: Size, other: Size, after: Game) -> B
       and ((first.is_inked and ending == first.ending)
         or (second.is_inked and ending == second.ending))
   } else {
-    after.sheet.lines[one] == second and after.sheet.lines[other] == first and after.notice is none
+    after.sheet.lines[one] == second and after.sheet.lines[other] == first and has_no_news(after)
   }
 }
 
@@ -98,15 +105,25 @@ pub fn Game.new(sheet: Sheet) -> Game {
 pub fn Game.select(edit self, selection: Selection) {
   require if selection is :line(row) { row < @sheet.lines.size }
   claim if selection != :nothing and not @sheet.is_won() { @selection == selection }
-  claim identical(self, Game { ..old self, selection: @selection, notice: none, hinted: none })
+  claim identical(self, Game {
+    ..old self,
+    selection: @selection,
+    notice: @notice,
+    hinted: @hinted,
+  })
 
-  @unmark()
+  claim has_no_news(self) and (@hinted is none or @selection == old @selection)
+
   if @sheet.is_won() { return }
 
-  @selection = selection
+  var marked = selection
   if selection == :nothing and @sheet.puzzle.allowance == 1 {
-    @selection = :margin(Span.between(0, @sheet.lines.size - 1))
+    marked = :margin(Span.between(0, @sheet.lines.size - 1))
   }
+
+  if marked != @selection { @hinted = none }
+  @selection = marked
+  @notice = if @hinted is some(hint) { :hint(hint) } else { none }
 }
 
 // The first tap picks a line up, and the second says where it goes.
@@ -299,6 +316,10 @@ pub fn Game.choose(edit self, letter: Letter) {
 
   span = match @selection {
     :margin(marked) => marked
+
+    // This changes no initial, so the line stays picked up for its hinted swap.
+    :line(row) if @hinted is not none and @sheet.margin.letters[row] == letter =>
+      return @select(:line(row))
     :line(row) => Span.at(row)
     :nothing => {
       @notice = :nowhere_to_paint
@@ -312,7 +333,7 @@ pub fn Game.choose(edit self, letter: Letter) {
 
   @make_move(:margin(span), sheet => sheet.paint(letter, span))
 
-  // The letter may have joined an initial that was already there.
+  // The letter may have joined an initial that was already there. A hint that lasts keeps its mark.
   if @notice is none and @selection is :margin(_) and @sheet.margin.span_of(letter) is some(whole) {
     @selection = :margin(whole)
   }
@@ -419,15 +440,18 @@ pub fn Game.can_undo(self) -> Bool {
 
 pub fn Game.undo(edit self) {
   claim @sheet == (old self).previous_sheet()
-  claim @vouched_rows == 0
+  claim if @sheet == old @sheet { identical(self, old self) } else { @vouched_rows == 0 }
 
-  puzzle = copy @sheet.puzzle
+  if not @can_undo() { return }
+
+  before = copy @sheet
   @unmark()
   @vouched_rows = 0
   @history.undo(edit @sheet)
 
-  // A history keeps its steps private, so no claim can say that they're all of this page.
-  if @sheet.puzzle != puzzle { panic("Undo brought back another page") }
+  // A history keeps its steps private, so no claim can say that they're all moves on this page.
+  if @sheet.puzzle != before.puzzle { panic("Undo brought back another page") }
+  if @sheet == before { panic("Undo took back no move") }
   @select(:nothing)
 }
 
@@ -445,17 +469,16 @@ fn Game.make_move(edit self, selection: Selection, move: fn(edit Sheet) fails Re
 }
 
 fn Game.move_to(edit self, take sheet: Sheet, selection: Selection) {
-  claim @sheet == old sheet and @notice is none and @hinted is none
+  claim @sheet == old sheet and has_no_news(self)
   claim if @sheet == old @sheet {
     identical(@history, old @history)
   } else {
     @previous_sheet() == old @sheet
   }
 
-  hint = copy @hinted
-  @unmark()
   if sheet != @sheet {
-    @vouched_rows = hint?.rows_vouched_for(@sheet, sheet) else 0
+    @vouched_rows = @hinted?.rows_vouched_for(@sheet, sheet) else 0
+    @unmark()
     @history.record(replace(edit @sheet, sheet))
   }
 
