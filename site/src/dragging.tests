@@ -1,6 +1,7 @@
 import random
 import test_tabs { BrowserTab, css, wait }
 import ./app { endings, initials, is_gilded, open_page, paint, status, swap }
+import ./record { verdict }
 
 with test_tabs
 
@@ -238,4 +239,28 @@ test "whatever changes the page after a press, letting go does nothing, and the 
   lines = tab.texts(css(".ending"))
   drag(tab, line(1), line(2))
   expect tab.texts(css(".ending"))[..2] == [lines[1], lines[0]]
+}
+
+test "a drag along the first page's marked rows leaves them marked, either way" {
+  tab = open_page("1")
+  for (from, to) in [(1, 3), (3, 1)] {
+    hold_over(tab, "Margin of line {from}", "Margin of line {to}")
+    expect tab.count(css(".margin[aria-pressed=true]")) == 3
+    tab.pointer_up()
+    expect status(tab) == "Choose a letter for lines 1 to 3."
+  }
+
+  tab.click("B")
+  expect status(tab) == "Every line makes a word. The page is finished!"
+}
+
+test "a drag along the rows that a hint names leaves them marked, and the hint lasts" {
+  tab = open_page("3")
+  for button in ["Sort", "Hint"] { tab.click(button) }
+  expect status(tab) == "Try D beside lines 1 to 3."
+  drag(tab, "Margin of line 1", "Margin of line 3")
+  for button in ["Hint", "D"] { tab.click(button) }
+  expect initials(tab) == "DDD..." and is_gilded(tab, "D")
+  paint(tab, "Q", 4, 6)
+  expect verdict(tab) == "With 1 hint"
 }
