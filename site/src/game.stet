@@ -238,6 +238,14 @@ pub fn Game.swept(self, from: Size, to: Size) -> Span {
     min(from, to) <= row <= max(from, to) or is_held_with(self, from, row)
   }
 
+  // From one end of some bare rows to the other, it takes in them all, unless it had hold of a mark
+  // on any others.
+  spec crossed = Span.between(from, to)
+  claim if (every row, it in @sheet.margin.letters { it is none or not crossed.has(row) })
+      and (@selection is not :margin(marked) or not marked.has(from) or marked == crossed) {
+    result == crossed
+  }
+
   span = @span_at(from)
   if to < span.top or (from == span.top and to <= span.bottom) {
     Span { top: to, bottom: span.bottom }

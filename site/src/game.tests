@@ -383,3 +383,23 @@ test "a press that changes nothing leaves any hint just as it was, ready for its
     game.perform(gesture)
   }
 }
+
+test "once a drag has marked bare rows, making it again either way changes nothing" {
+  (from, to) = (each(0..5), each(0..5))
+  var game = fresh_game()
+  game.sweep(from, to)
+  marked = copy game
+  game.sweep(from, to)
+  expect game == marked
+  game.sweep(to, from)
+  expect game == marked
+}
+
+test "a mark shrinks if its end is pulled only part of the way, or if it has an initial in it" {
+  var game = fresh_game()
+  game.sweep(0, 4)
+  expect game.swept(0, 3) == Span.between(3, 4) and game.swept(4, 1) == Span.between(0, 1)
+  game.paint(:b, 2, 2)
+  game.select(:margin(Span.between(0, 4)))
+  expect game.swept(0, 4) == Span.at(4) and game.swept(4, 0) == Span.at(0)
+}
