@@ -227,7 +227,7 @@ pub fn Game.tap_margin(edit self, row: Size) {
 }
 
 // The rows that a drag along the margin takes in. One that starts on an initial, or on rows that
-// are already marked, pulls an end of that.
+// are already marked, pulls an end of that, unless it just goes over a bare mark from end to end.
 pub fn Game.swept(self, from: Size, to: Size) -> Span {
   require from < @sheet.lines.size
   claim never panics
@@ -247,7 +247,9 @@ pub fn Game.swept(self, from: Size, to: Size) -> Span {
   }
 
   span = @span_at(from)
-  if to < span.top or (from == span.top and to <= span.bottom) {
+  if span == Span.between(from, to) and @initials_in(span).is_empty() {
+    span
+  } else if to < span.top or (from == span.top and to <= span.bottom) {
     Span { top: to, bottom: span.bottom }
   } else if to > span.bottom or from == span.bottom {
     Span { top: span.top, bottom: to }
