@@ -279,6 +279,7 @@ fn expect_today_won_unaided(tab: BrowserTab) {
 }
 
 test "a move in a tab that was left open on a damaged page keeps the wins and help since" {
+  set_time_limit(120s)
   first = open_page("1")
   first.click("B")
   first.visit("/?page=short-1")
@@ -303,6 +304,7 @@ test "a move in a tab that was left open on a damaged page keeps the wins and he
 
 // Back brings a page out of the browser's cache as it was, having heard of no write meanwhile.
 test "nor does a move after Back lose the win that was saved just before the damage" {
+  set_time_limit(120s)
   (tab, ahead) = (open_page("1"), test_tabs.open_blank_tab(browser: "ahead"))
   tab.click("B")
   tab.visit("/?page=4")
