@@ -4,8 +4,8 @@
 import crc
 import test_tabs { css }
 import time
-import ./app { endings, open_page }
 import ./folio { Folio, Length }
+import ./helpers { endings, open_page }
 import ./lexicon
 
 const pinned: List<(Text, Int, Text)> = [

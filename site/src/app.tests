@@ -2,39 +2,10 @@ import test_tabs { BrowserTab, css, open_tab }
 import ./art/layout { Layout, letter_frame }
 import ./art/pen
 import ./art/versals
+import ./helpers { endings, initials, is_gilded, open_page, paint, status, swap, tap_line }
 import ./span { Span }
 
 with test_tabs
-
-pub fn open_page(id: Str) -> BrowserTab { open_tab("/?page={id}") }
-
-pub fn status(tab: BrowserTab) -> Text { tab.texts(css(".status-line")).join("") }
-
-pub fn endings(tab: BrowserTab) -> Text { tab.texts(css(".ending")).join(" ") }
-
-pub fn tap_line(tab: BrowserTab, ending: Str) { tab.click(css(".ending", text: ending)) }
-
-pub fn swap(tab: BrowserTab, one: Str, other: Str) {
-  tap_line(tab, one)
-  tap_line(tab, other)
-}
-
-// Lines are counted from 1, as the page counts them.
-pub fn paint(tab: BrowserTab, letter: Str, first: Int, last: Int) {
-  tab.click("Margin of line {first}")
-  if last != first { tab.click("Margin of line {last}") }
-  tab.click(letter)
-}
-
-pub fn is_gilded(tab: BrowserTab, letter: Str) -> Bool {
-  tab.count(css(".parchment .gilded[data-letter={letter}]")) == 1
-}
-
-// The initial that each line is shown with, and a dot for a bare one, as in "TTT....".
-pub fn initials(tab: BrowserTab) -> Text {
-  words = tab.texts(css(".aside"))
-  words.map(word => if word.is_empty() { "." } else { word[..1].upper_ascii() }).join("")
-}
 
 test "the first page is won by one letter, after a wrong one" {
   tab = open_tab("/")

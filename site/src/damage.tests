@@ -1,35 +1,16 @@
 // What happens when the saved text isn't as the game wrote it.
 import random { Rng }
 import test_tabs { BrowserTab, css, wait }
-import ./app { initials, is_gilded, open_page, paint }
 import ./folio { Folio }
-import ./record { has_seal, verdict }
+import ./helpers {
+  caption, enter_line, enter_margin, has_seal, initials, is_gilded, open_page, open_with, paint,
+  saved_key, saved_text, solve, store, streak_shown, unread_key, unread_text, verdict, win_by_hints,
+}
 import ./salvage
+import ./samples { Kept, intact_text, kept_pages, old_wins, record_entries, text_with_records }
 import ./solver
-import ./streak { solve, streak_shown }
-import ./visits { win }
 
 with test_tabs
-
-const storage_key = "one-golden-initial"
-
-pub fn open_with(saved: Str, address: Str) -> BrowserTab {
-  tab = test_tabs.open_blank_tab()
-  tab.store(:local, storage_key, saved)
-  tab.visit(address)
-  tab
-}
-
-// What the game saved before there were results, if these pages were won and then started over.
-pub fn old_wins(ids: [Text]) -> Text {
-  entries = ids.map(id => {
-    puzzle = Folio.read(id)?.entry().puzzle else panic("that's a page")
-    winners = solver.answers(puzzle)[0].groups.map(group => Text(group.letter.name))
-    Kept { id, words: "", winners }.win_entry()
-  })
-
-  `{"work":{},"winning_initials":{` + entries.join(",") + "}}"
-}
 
 fn tells_of_damage(tab: BrowserTab) -> Bool { tab.is_visible("Some saved work couldn't be read.") }
 
@@ -46,9 +27,9 @@ test "one damaged entry costs no other page, and is mentioned until a move is sa
     + `"winning_initials":{"1":["b"],"2":["w","b"]}}`
   tab = open_with(saved, "/?page=3")
   expect initials(tab) == "Q....." and finished(tab) == "2 of 15 finished"
-  expect tells_of_damage(tab) and tab.stored(:local, storage_key) == saved
+  expect tells_of_damage(tab) and saved_text(tab) == saved
   paint(tab, "D", 4, 4)
-  expect not tells_of_damage(tab) and tab.stored(:local, "{storage_key}.unread") == saved
+  expect not tells_of_damage(tab) and unread_text(tab) == saved
   tab.reload()
   expect initials(tab) == "Q..D.." and finished(tab) == "2 of 15 finished"
   expect not tells_of_damage(tab)
@@ -56,62 +37,13 @@ test "one damaged entry costs no other page, and is mentioned until a move is sa
 
 test "text that can't be read at all starts the game afresh, and says so" {
   tab = open_with("[1, 2", "/")
-  expect tab.texts(css(".caption")) == ["Page 1 of 15"] and tells_of_damage(tab)
-  expect tab.stored(:local, storage_key) == "[1, 2" and tab.stored_keys(:local) == [storage_key]
+  expect caption(tab) == "Page 1 of 15" and tells_of_damage(tab)
+  expect saved_text(tab) == "[1, 2" and tab.stored_keys(:local) == [saved_key]
   tab.click("B")
   tab.reload()
-  expect not tells_of_damage(tab) and tab.stored(:local, "{storage_key}.unread") == "[1, 2"
+  expect not tells_of_damage(tab) and unread_text(tab) == "[1, 2"
   tab.visit("/?page=1")
   expect is_gilded(tab, "B") and finished(tab) == "1 of 15 finished"
-}
-
-// A page's work, as its lines with their initials in small letters, and whether that wins it.
-pub data Kept { id: Text, words: Text, winners: List<Text> = [] }
-
-pub const kept_pages: List<Kept> = [
-  Kept { id: "1", words: "bRAIN bLOW bRAVE", winners: ["b"] },
-  Kept { id: "3", words: "qUILL qUILT .UEST .RAGON .REAM .AWN" },
-  Kept {
-    id: "2027-01-08",
-    words: ".ENSE xNIGHT xNACK .UNCH .ILLOW .IMBER .LIGHT .LANT .HALE .ICKET .NOB",
-  },
-  Kept {
-    id: "short-5",
-    words: "pLUMP pENCE pOUNCE dOOM dRAB wRIT wASTE wISDOM",
-    winners: ["p", "d", "w"],
-  },
-  Kept { id: "4", words: "tOAST tIME tALLOW nERVE nOOSE nOTION nURSE", winners: ["t", "n"] },
-]
-
-// The format is written out here, so that a change to the game's own can't go unnoticed.
-pub fn Kept.work_entry(self) -> Text {
-  rows = @words.words().list().map(word => {
-    letter = if word.starts_with(".") { "" } else { `,"letter":"` + word[..1] + `"` }
-    `{"ending":"` + word[1..] + `"` + letter + "}"
-  })
-
-  "\"{@id}\":[{rows.join(",")}]"
-}
-
-pub fn Kept.win_entry(self) -> Text { "\"{@id}\":[\"{@winners.join(`","`)}\"]" }
-
-pub fn intact_text() -> Text {
-  work = kept_pages.map(page => page.work_entry())
-  wins = kept_pages.filter(page => not page.winners.is_empty()).map(page => page.win_entry())
-  `{"work":{` + work.join(",") + `},"winning_initials":{` + wins.join(",") + "}}"
-}
-
-pub const record_entries: List<Text> = [
-  `"1":{"page":"1","hints":0,"had_gloss":false,"won_on":"2027-02-27"}`,
-  `"3":{"page":"3","hints":2,"had_gloss":false}`,
-  `"2027-01-08":{"page":"2027-01-08","hints":0,"had_gloss":true}`,
-  `"4":{"page":"4","hints":1,"had_gloss":true,"won_on":"2027-02-28"}`,
-]
-
-// The same, with help and results. The loose leaf was won before they were kept.
-pub fn text_with_records() -> Text {
-  records = `"records":{` + record_entries.join(",") + "},"
-  intact_text().replace(`"winning_initials"`, records + `"winning_initials"`)
 }
 
 fn expect_work(tab: BrowserTab, page: Kept) {
@@ -164,10 +96,10 @@ test "whatever befalls one page's work or win, all else is kept and the player i
   expect tells_of_damage(tab)
   tab.click("Contents")
   tab.click(css(".title", text: "2. Neighbors"))
-  expect tells_of_damage(tab) and tab.stored(:local, storage_key) == saved
-  tab.press_in("Margin of line 1", "enter")
+  expect tells_of_damage(tab) and saved_text(tab) == saved
+  enter_margin(tab, 0)
   tab.press("w")
-  expect not tells_of_damage(tab) and tab.stored(:local, "{storage_key}.unread") == saved
+  expect not tells_of_damage(tab) and unread_text(tab) == saved
 
   for page in kept_pages {
     if page != victim or is_win_spoiled { expect_work(tab, page) }
@@ -180,7 +112,7 @@ test "whatever befalls one page's work or win, all else is kept and the player i
 
 test "a tab that missed a write salvages from the newest text" {
   tab = open_with("[1, 2", "/?page=2")
-  tab.store(:local, storage_key, intact_text() + "#", is_heard: false)
+  store(tab, intact_text() + "#", is_heard: false)
   paint(tab, "W", 1, 1)
   for page in kept_pages[..2] { expect_work(tab, page) }
 }
@@ -206,7 +138,7 @@ test "work that doesn't fit a loose leaf is set aside once that leaf has been op
   expect tells_of_damage(tab)
   paint(tab, "W", 1, 1)
   tab.back()
-  expect not tells_of_damage(tab) and tab.stored(:local, "{storage_key}.unread") == saved
+  expect not tells_of_damage(tab) and unread_text(tab) == saved
 }
 
 test "a move that leaves nothing to keep still replaces the damaged text" {
@@ -215,7 +147,7 @@ test "a move that leaves nothing to keep still replaces the damaged text" {
   tab.click("Start over")
   tab.reload()
   expect initials(tab) == "......" and not tells_of_damage(tab)
-  expect tab.stored(:local, "{storage_key}.unread") == saved
+  expect unread_text(tab) == saved
 }
 
 test "a result that can't be read is set aside, and leaves its page just finished for good" {
@@ -225,7 +157,7 @@ test "a result that can't be read is set aside, and leaves its page just finishe
   tab = open_with(saved, "/?page=1")
   expect tells_of_damage(tab) and verdict(tab) == "Finished" and not has_seal(tab)
   for button in ["Start over", "G"] { tab.click(button) }
-  expect not tells_of_damage(tab) and tab.stored(:local, "{storage_key}.unread") == saved
+  expect not tells_of_damage(tab) and unread_text(tab) == saved
   expect verdict(tab) == "Finished"
   tab.visit("/?page=4")
   expect verdict(tab) == "With 1 hint and the gloss" and not tells_of_damage(tab)
@@ -236,8 +168,8 @@ test "help that's saved over damaged text sets it aside, and adds to the help th
   tab = open_with(saved, "/?page=3")
   expect tells_of_damage(tab)
   tab.click("Hint")
-  expect not tells_of_damage(tab) and tab.stored(:local, "{storage_key}.unread") == saved
-  expect tab.stored(:local, storage_key)?.contains(`"page":"3","hints":3,`) == true
+  expect not tells_of_damage(tab) and unread_text(tab) == saved
+  expect saved_text(tab).contains(`"page":"3","hints":3,`)
 }
 
 test "a result outlasts damage to the initials that won it" {
@@ -252,25 +184,25 @@ test "a move in a tab that still runs the game from before results takes no help
   tab = open_with(text_with_records(), "/?page=1")
 
   // This is what that game does with a text that has names it doesn't know.
-  tab.store(:local, "{storage_key}.unread", text_with_records(), is_heard: is_heard)
-  tab.store(:local, storage_key, intact_text(), is_heard: is_heard)
+  tab.store(:local, unread_key, text_with_records(), is_heard: is_heard)
+  store(tab, intact_text(), is_heard: is_heard)
   expect verdict(tab) == "Unaided" and not tells_of_damage(tab)
   tab.click("Start over")
-  expect record_entries.all(entry => tab.stored(:local, storage_key)?.contains(entry) == true)
+  expect record_entries.all(entry => saved_text(tab).contains(entry))
 }
 
 test "help that can't be saved yet is kept beside an old text and one that was set aside" {
   tab = open_with(`{"work":{},"winning_initials":{}}`, "/?page=1")
-  tab.store(:local, "{storage_key}.unread", "[1, 2")
+  tab.store(:local, unread_key, "[1, 2")
   tab.set_storage_full(true)
   for button in ["Hint", "B"] { tab.click(button) }
   expect verdict(tab) == "With 1 hint"
 }
 
 fn spoil_saved(tab: BrowserTab, sound: Str, spoiled: Str, is_heard: Bool = true) {
-  saved = tab.stored(:local, storage_key) else ""
+  saved = saved_text(tab)
   expect saved.contains(sound)
-  tab.store(:local, storage_key, saved.replace(sound, spoiled), is_heard: is_heard)
+  store(tab, saved.replace(sound, spoiled), is_heard: is_heard)
 }
 
 fn expect_today_won_unaided(tab: BrowserTab) {
@@ -290,15 +222,15 @@ test "a move in a tab that was left open on a damaged page keeps the wins and he
   expect tells_of_damage(second)
 
   first.visit("/?page=2027-03-01")
-  _ = solve(first, "2027-03-01")
+  solve(first, "2027-03-01")
   first.visit("/?page=3")
   first.click("Hint")
-  for row in [0, 1] { second.press_in(css("#line-{row}"), "enter") }
+  for row in [0, 1] { enter_line(second, row) }
   expect second.is_enabled("Undo") and not tells_of_damage(second)
 
   expect_today_won_unaided(first)
   first.visit("/?page=3")
-  _ = solve(first, "3")
+  solve(first, "3")
   expect verdict(first) == "With 1 hint"
 }
 
@@ -311,11 +243,11 @@ test "nor does a move after Back lose the win that was saved just before the dam
   tab.click("Sort")
   tab.visit("/?page=2")
 
-  ahead.store(:local, storage_key, tab.stored(:local, storage_key))
+  store(ahead, saved_text(tab))
   ahead.visit("/?page=2027-03-01")
-  _ = solve(ahead, "2027-03-01")
+  solve(ahead, "2027-03-01")
   spoil_saved(ahead, `"OTION"`, `"XTION"`)
-  tab.store(:local, storage_key, ahead.stored(:local, storage_key), is_heard: each(false, true))
+  store(tab, saved_text(ahead), is_heard: each(false, true))
 
   tab.click("Sort")
   expect_today_won_unaided(tab)
@@ -323,7 +255,7 @@ test "nor does a move after Back lose the win that was saved just before the dam
 
 // What the saved text has for each page but these, as it's written.
 fn entries_except(tab: BrowserTab, ids: [Text]) -> List<Text> {
-  text = tab.stored(:local, storage_key) else ""
+  text = saved_text(tab)
   scraps = salvage.lists(text) + salvage.objects(text).filter(it => it.value.contains(`"page"`))
   scraps.filter(it => not ids.has(it.id)).map(it => "{it.id}:{it.value}").sorted()
 }
@@ -333,7 +265,7 @@ fn play_at_random(tab: BrowserTab, edit rng: Rng) {
     0 | 1 => if tab.is_enabled("Sort") { tab.click("Sort") }
     2 => if tab.is_enabled("Start over") { tab.click("Start over") }
     3 => for key in ["escape", "?"] { tab.press(key) }
-    else => win(tab)
+    else => win_by_hints(tab)
   }
 }
 
@@ -350,16 +282,16 @@ test "whatever a tab has read, missed or failed to save, it changes no other sou
     match rng.below(8) {
       0 | 1 => {
         work = "\"{id}\":[\{\"ending\":\""
-        if tab.stored(:local, storage_key)?.contains(work) == true {
+        if saved_text(tab).contains(work) {
           spoil_saved(tab, work, work + ["X", `"`][rng.below(2)], is_heard: rng.chance(0.5))
           spoiled.push(id)
         }
       }
       2 => {
-        away.store(:local, storage_key, tab.stored(:local, storage_key))
+        away.store(:local, saved_key, tab.stored(:local, saved_key))
         away.visit("/?page={id}")
         play_at_random(away, edit rng)
-        tab.store(:local, storage_key, away.stored(:local, storage_key), is_heard: false)
+        tab.store(:local, saved_key, away.stored(:local, saved_key), is_heard: false)
       }
       3 => {
         tab.set_storage_full(true)
@@ -376,19 +308,19 @@ test "whatever a tab has read, missed or failed to save, it changes no other sou
 }
 
 fn is_work_spoiled(tab: BrowserTab, id: Str) -> Bool {
-  text = tab.stored(:local, storage_key) else ""
+  text = saved_text(tab)
   ["X", `"`].any(mark => text.contains("\"{id}\":[\{\"ending\":\"{mark}"))
 }
 
 test "a move that puts back just what the damage took is saved" {
   tab = open_page("4")
   tab.click("Sort")
-  sound = tab.stored(:local, storage_key)
+  sound = saved_text(tab)
   spoil_saved(tab, `"OTION"`, `"XTION"`)
   expect tells_of_damage(tab) and tab.is_disabled("Start over")
   tab.click("Sort")
-  expect not tells_of_damage(tab) and tab.stored(:local, storage_key) == sound
-  expect tab.stored(:local, "{storage_key}.unread")?.contains(`"XTION"`) == true
+  expect not tells_of_damage(tab) and saved_text(tab) == sound
+  expect unread_text(tab)?.contains(`"XTION"`) == true
 }
 
 test "a day's initials under the next day's date are damage, and cost neither day its result" {
@@ -396,7 +328,7 @@ test "a day's initials under the next day's date are damage, and cost neither da
   tab = test_tabs.open_blank_tab()
   for date in ["2027-03-01", "2027-03-02"] {
     tab.visit("/?page={date}")
-    _ = solve(tab, date)
+    solve(tab, date)
     wait(24h)
   }
 
@@ -406,7 +338,7 @@ test "a day's initials under the next day's date are damage, and cost neither da
   tab.click("Calendar")
   expect streak_shown(tab, within: ".calendar") == "Streak: 2 days. Best: 2 days."
   tab.click("March 3, untouched")
-  _ = solve(tab, "2027-03-03")
+  solve(tab, "2027-03-03")
   expect verdict(tab) == "Unaided" and streak_shown(tab) == "Streak: 3 days. Best: 3 days."
   tab.visit("/?page=2027-03-02")
   expect verdict(tab) == "Unaided" and not tells_of_damage(tab)
@@ -418,19 +350,19 @@ test "so are one page's initials under another's number" {
   spoil_saved(tab, `"1":["b"]`, `"3":["b"]`)
   tab.visit("/?page=3")
   expect tells_of_damage(tab) and finished(tab) == "1 of 15 finished"
-  _ = solve(tab, "3")
+  solve(tab, "3")
   expect verdict(tab) == "Unaided" and finished(tab) == "2 of 15 finished"
 }
 
 test "a move in a tab that hadn't heard of a false win sets it aside" {
   tab = open_page("2")
   false_win = old_wins(["2027-02-28"]).replace("2027-02-28", "2027-03-01")
-  tab.store(:local, storage_key, false_win, is_heard: false)
+  store(tab, false_win, is_heard: false)
   tab.click("Sort")
-  expect tab.stored(:local, "{storage_key}.unread") == false_win
+  expect unread_text(tab) == false_win
   tab.click("Calendar")
   tab.click("March 1, untouched")
-  _ = solve(tab, "2027-03-01")
+  solve(tab, "2027-03-01")
   expect verdict(tab) == "Unaided" and not tells_of_damage(tab)
 }
 
@@ -442,6 +374,6 @@ test "a false win that came with its finished work is found when its page is ope
   tab.click("Calendar")
   tab.click(css("a[href='?page=2027-03-01']"))
   expect tells_of_damage(tab)
-  _ = solve(tab, "2027-03-01")
+  solve(tab, "2027-03-01")
   expect verdict(tab) == "Unaided"
 }

@@ -1,19 +1,12 @@
 import random
 import test_tabs { BrowserTab, css, wait }
-import ./app { endings, initials, is_gilded, open_page, paint, status, swap }
-import ./record { verdict }
+import ./helpers {
+  endings, enter_line, initials, is_gilded, open_on_phone, open_page, paint, status, swap, verdict,
+}
 
 with test_tabs
 
 fn line(number: Int) -> Text { css(".rows li:nth-child({number}) .line") }
-
-fn open_on_phone(id: Str) -> BrowserTab {
-  tab = test_tabs.open_blank_tab(browser: "phone")
-  tab.add_touch_screen()
-  tab.resize(390, 844)
-  tab.visit("/?page={id}")
-  tab
-}
 
 fn hold_over(tab: BrowserTab, from: Str, to: Str) {
   tab.point_at(from, 20.0, 20.0)
@@ -188,7 +181,7 @@ fn interrupt(tab: BrowserTab, other: BrowserTab, interruption: Interruption) {
     :letter => tab.press("x")
     :scrape => tab.press("backspace")
     :there_and_back => for key in ["x", "ctrl+z"] { tab.press(key) }
-    :other_tab => for row in [0, 5] { other.press_in(css("#line-{row}"), "enter") }
+    :other_tab => for row in [0, 5] { enter_line(other, row) }
   }
 }
 

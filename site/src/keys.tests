@@ -1,5 +1,5 @@
 import test_tabs { css, open_tab }
-import ./app { endings, initials, is_gilded, open_page, paint, status }
+import ./helpers { endings, initials, is_gilded, open_page, paint, status }
 
 with test_tabs
 

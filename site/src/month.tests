@@ -1,9 +1,9 @@
 import test_tabs { BrowserTab, css, open_tab, wait }
-import ./app { open_page }
-import ./damage { old_wins, open_with }
-import ./record { has_seal, verdict }
-import ./streak { solve, streak_shown }
-import ./visits { win }
+import ./helpers {
+  caption, day, go_to_day, has_seal, miss_a_day, open_page, open_with, solve,
+  solve_but_for_last_letter, streak_in_calendar, streak_shown, verdict,
+}
+import ./samples { old_wins }
 
 test "a month's weeks have each of its days once, in order, under its own weekday" (
   month: time.YearMonth,
@@ -20,21 +20,6 @@ test "a month's weeks have each of its days once, in order, under its own weekda
 fn links(tab: BrowserTab) -> Int { tab.count(css(".calendar a")) }
 
 fn heading(tab: BrowserTab) -> Text { tab.texts(css(".months h3")).join("") }
-
-fn day(date: Str) -> Text { css(".calendar a[href='?page={date}']") }
-
-// Opens the calendar, and closes it again.
-fn streak_in_calendar(tab: BrowserTab) -> Text {
-  tab.click("Calendar")
-  line = streak_shown(tab, within: ".calendar")
-  tab.click("Close")
-  line
-}
-
-fn go_to_day(tab: BrowserTab, date: Str) {
-  tab.click("Calendar")
-  tab.click(day(date))
-}
 
 test "the calendar opens at this month, and goes back but not beyond it" with test_tabs {
   tab = open_tab("/")
@@ -53,7 +38,7 @@ test "the calendar opens at this month, and goes back but not beyond it" with te
   expect heading(tab) == "March 2027" and tab.is_focused("Previous month")
   tab.click("Previous month")
   tab.click(day("2027-02-14"))
-  expect tab.texts(css(".caption")) == ["2027-02-14"] and tab.count(css("dialog")) == 0
+  expect caption(tab) == "2027-02-14" and tab.count(css("dialog")) == 0
   tab.click("Calendar")
   expect heading(tab) == "March 2027"
 }
@@ -70,27 +55,11 @@ test "a day is begun by a move, and not by help" with test_tabs {
   expect tab.name_of(day("2027-03-01")) == "March 1, begun" and tab.count(css(".marks svg")) == 1
 }
 
-// Wins March 1, 2 and 3 on their own days, and misses March 4. It's then March 5.
-pub fn miss_a_day() -> BrowserTab {
-  tab = open_page("2027-03-01")
-  _ = solve(tab, "2027-03-01")
-  wait(24h)
-  go_to_day(tab, "2027-03-02")
-  win(tab)
-  wait(24h)
-  go_to_day(tab, "2027-03-03")
-  _ = solve(tab, "2027-03-03")
-  wait(24h)
-  expect streak_in_calendar(tab) == "Streak: 3 days. Best: 3 days."
-  wait(24h)
-  tab
-}
-
 test "winning a missed day later finishes it, but doesn't mend the streak" with test_tabs {
   set_time_limit(120s)
   tab = miss_a_day()
   go_to_day(tab, "2027-03-04")
-  _ = solve(tab, "2027-03-04")
+  solve(tab, "2027-03-04")
   expect tab.is_focused("Take a loose leaf")
   tab.click("See the calendar")
   expect streak_shown(tab, within: ".calendar") == "Streak: 0 days. Best: 3 days."
@@ -103,7 +72,7 @@ test "winning a missed day later finishes it, but doesn't mend the streak" with 
   ]
   expect tab.count(css(".day .seal")) == 3 and tab.count(css(".day .star")) == 3
   tab.click(day("2027-03-05"))
-  _ = solve(tab, "2027-03-05")
+  solve(tab, "2027-03-05")
   expect verdict(tab) == "Unaided" and has_seal(tab)
   expect streak_shown(tab) == "Streak: 1 day. Best: 3 days."
 }
@@ -114,7 +83,7 @@ test "a win is on time by the player's own date at the winning move" with test_t
   tab.set_time_zone("America/Los_Angeles")
   wait(22h + 30m)
   tab.visit("/?page=2027-03-01")
-  last_letter = solve(tab, "2027-03-01", stops_short: true)
+  last_letter = solve_but_for_last_letter(tab, "2027-03-01")
   if is_late { wait(1h) }
   tab.press(last_letter)
   tab.click("Calendar")
@@ -125,7 +94,7 @@ test "a win is on time by the player's own date at the winning move" with test_t
 
 test "a later day can be won by its address, and counts once it has come" with test_tabs {
   tab = open_page("2027-03-02")
-  _ = solve(tab, "2027-03-02")
+  solve(tab, "2027-03-02")
   expect streak_shown(tab) == "Streak: 0 days. Best: 0 days."
   tab.click("Calendar")
   expect links(tab) == 1 and tab.count(css(".later .seal")) == 1

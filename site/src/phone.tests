@@ -1,19 +1,9 @@
 // What fits on a phone of 390 by 800, and what comes into view on a shorter one.
 import random { Rng }
 import test_tabs { BrowserTab, css, wait }
-import ./app { status }
-import ./streak { solve }
-import ./visits { follow_hint, win }
+import ./helpers { follow_hint, open_on_phone, read_hint, row_of, solve, status, win_by_hints }
 
 with test_tabs
-
-fn open_on_phone(id: Str) -> BrowserTab {
-  tab = test_tabs.open_blank_tab()
-  tab.add_touch_screen()
-  tab.resize(390, 800)
-  tab.visit("/?page={id}")
-  tab
-}
 
 fn is_on_screen(tab: BrowserTab, selector: Str) -> Bool {
   tab.bounding_boxes(css(selector)).all(box => {
@@ -68,7 +58,7 @@ test "a won page fits, with the longest kind of result" {
   set_time_limit(120s)
   tab = open_on_phone(each("15", "2027-03-01"))
   tab.click("Gloss")
-  win(tab)
+  win_by_hints(tab)
   expect shows_lines_and_desk(tab) and is_on_screen(tab, ".colophon *")
   expect not tab.overflows_horizontally(css("html, .colophon"))
 }
@@ -76,7 +66,7 @@ test "a won page fits, with the longest kind of result" {
 test "the calendar fits, with a day's marks and with a month of six weeks" {
   set_time_limit(120s)
   tab = open_on_phone("2027-03-01")
-  _ = solve(tab, "2027-03-01")
+  solve(tab, "2027-03-01")
   tab.click("See the calendar")
   arrow = tab.bounding_box("Previous month")
   for _ in 0..5 {
@@ -157,10 +147,6 @@ fn marked_rows(tab: BrowserTab) -> List<Int> {
   rows.filter(row => tab.attribute(css("#margin-{row}"), "aria-pressed") == "true")
 }
 
-fn row_of(tab: BrowserTab, ending: Str) -> Int {
-  tab.texts(css(".ending")).find(ending) else panic("no line is lost")
-}
-
 test "wherever a drag is let go, in any window and however it's scrolled, it ends on a row that shows" {
   set_time_limit(5m)
   window = short_windows[each(0..5)]
@@ -205,13 +191,7 @@ test "in any window and however it's scrolled, a hint shows its rows, and scroll
       scroll_at_random(tab, edit rng)
       (shown, page) = (rows_shown(tab, window: window), tab.bounding_box(css(".rows")))
       tab.press("?")
-      words = status(tab).replace(".", "").words().list().map(word => Text(word))
-      named = if words[1] == "swapping" {
-        [row_of(tab, words[2]), row_of(tab, words[4])]
-      } else {
-        marked_rows(tab)
-      }
-
+      named = if read_hint(tab) is :swap(from, to) { [from, to] } else { marked_rows(tab) }
       (first, last) = (named[0], named[named.size - 1])
       fit = (floor_of(tab, window) / (page.height / 14.0)).floor().to_int_clamped(0, 14)
       expect rows_shown(tab, window: window)[first..last + 1].count(it => it)

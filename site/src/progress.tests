@@ -1,5 +1,5 @@
-import ./damage { kept_pages, record_entries, text_with_records }
 import ./folio { sample_folios }
+import ./samples { kept_pages, record_entries, text_with_records }
 import ./solver
 import ./span { Span }
 

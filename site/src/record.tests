@@ -1,19 +1,12 @@
 // Help and results, as the player gets them.
 import test_tabs { BrowserTab, css, open_tab }
-import ./app { initials, open_page, paint, status, swap, tap_line }
-import ./damage { old_wins }
-import ./streak { solve }
-import ./visits { win }
+import ./helpers {
+  enter_line, has_seal, initials, open_page, open_with, paint, saved_text, solve, status, store,
+  swap, tap_line, verdict, win_by_hints,
+}
+import ./samples { old_wins }
 
 with test_tabs
-
-const storage_key = "one-golden-initial"
-
-fn saved(tab: BrowserTab) -> Text { tab.stored(:local, storage_key) else "" }
-
-pub fn verdict(tab: BrowserTab) -> Text { tab.texts(css(".result")).join("") }
-
-pub fn has_seal(tab: BrowserTab) -> Bool { tab.count(css(".colophon .seal")) == 1 }
 
 fn is_listed_with_seal(tab: BrowserTab, id: Str) -> Bool {
   tab.click("Contents")
@@ -30,9 +23,9 @@ fn turn_to(tab: BrowserTab, title: Str) {
 test "help is saved at once, and doesn't make a page begun" {
   tab = open_page("3")
   tab.click("Hint")
-  expect saved(tab).contains(`"3":{"page":"3","hints":1,"had_gloss":false}`)
+  expect saved_text(tab).contains(`"3":{"page":"3","hints":1,"had_gloss":false}`)
   tab.click("Gloss")
-  expect saved(tab).contains(`"3":{"page":"3","hints":1,"had_gloss":true}`)
+  expect saved_text(tab).contains(`"3":{"page":"3","hints":1,"had_gloss":true}`)
   expect tab.is_disabled("Start over")
   tab.reload()
   tab.click("Contents")
@@ -43,12 +36,12 @@ test "a hint counts once for as long as it lasts, whether it's asked for by butt
   tab = open_page("4")
   tab.click("Hint")
   tab.press("?")
-  tab.press_in(css("#line-1"), "enter")
+  enter_line(tab, 1)
   expect status(tab) == "IME is already inked, so it can't move."
   tab.click("Hint")
-  expect saved(tab).contains(`"hints":1,`)
+  expect saved_text(tab).contains(`"hints":1,`)
   for key in ["escape", "?", "t", "?", "ctrl+z", "?"] { tab.press(key) }
-  expect saved(tab).contains(`"hints":4,`)
+  expect saved_text(tab).contains(`"hints":4,`)
 }
 
 test "Gloss goes off when another page is opened, and isn't counted there" {
@@ -57,7 +50,7 @@ test "Gloss goes off when another page is opened, and isn't counted there" {
   expect tab.count(css(".gloss")) == 3
   turn_to(tab, "2. Neighbors")
   expect tab.count(css(".gloss")) == 0 and tab.attribute("Gloss", "aria-pressed") == "false"
-  expect not saved(tab).contains(`"2"`)
+  expect not saved_text(tab).contains(`"2"`)
   tab.back()
   expect tab.count(css(".gloss")) == 0
 }
@@ -66,10 +59,10 @@ test "a tab that slept through another's moves gets a hint for the page as it no
   elsewhere = open_tab("/?page=3", browser: "elsewhere")
   for key in ["?", "q"] { elsewhere.press(key) }
   tab = open_page("3")
-  tab.store(:local, storage_key, saved(elsewhere), is_heard: false)
+  store(tab, saved_text(elsewhere), is_heard: false)
   tab.click("Hint")
   expect initials(tab) == "QQQ..." and status(tab) == "Try D beside lines 4 to 6."
-  expect saved(tab).contains(`"hints":2,`)
+  expect saved_text(tab).contains(`"hints":2,`)
 }
 
 test "help in one tab leaves another's mark and Undo alone" {
@@ -79,7 +72,7 @@ test "help in one tab leaves another's mark and Undo alone" {
   other.click("Gloss")
   expect one.count(css(".mark")) == 1 and one.count(css(".gloss")) == 0
   one.click("Undo")
-  expect initials(one) == "......" and saved(one).contains(`"hints":1,"had_gloss":true`)
+  expect initials(one) == "......" and saved_text(one).contains(`"hints":1,"had_gloss":true`)
 }
 
 test "help is given while storage is full, and is saved by the first move once there's room" {
@@ -90,7 +83,7 @@ test "help is given while storage is full, and is saved by the first move once t
   expect tab.count(css(".gloss")) == 6 and status(tab) == "Try Q beside lines 1 to 3."
   tab.set_storage_full(false)
   tab.click("Q")
-  expect saved(tab).contains(`"hints":1,"had_gloss":true`)
+  expect saved_text(tab).contains(`"hints":1,"had_gloss":true`)
 }
 
 test "an unaided win earns a seal, and playing again with help doesn't change it" {
@@ -164,7 +157,7 @@ test "a tab that slept through another's help or win takes neither back" {
   }
 
   tab = open_page("1")
-  tab.store(:local, storage_key, saved(elsewhere), is_heard: false)
+  store(tab, saved_text(elsewhere), is_heard: false)
   tab.click("G")
   expect verdict(tab) == "With 1 hint"
 }
@@ -173,17 +166,15 @@ test "a winning move that's dropped, because the tab had missed a move, fixes no
   elsewhere = open_tab("/?page=1", browser: "elsewhere")
   elsewhere.click("T")
   tab = open_page("1")
-  tab.store(:local, storage_key, saved(elsewhere), is_heard: false)
+  store(tab, saved_text(elsewhere), is_heard: false)
   tab.click("B")
   expect initials(tab) == "TTT"
-  win(tab)
+  win_by_hints(tab)
   expect verdict(tab) == "With 2 hints"
 }
 
 test "a win from before there were results only says that it's finished, however it's won again" {
-  tab = test_tabs.open_blank_tab()
-  tab.store(:local, storage_key, old_wins(["1", "2027-02-28"]))
-  tab.visit("/?page=1")
+  tab = open_with(old_wins(["1", "2027-02-28"]), "/?page=1")
   if each(false, true) { tab.click("Hint") }
   tab.click("B")
   expect verdict(tab) == "Finished" and not has_seal(tab) and not is_listed_with_seal(tab, "1")
@@ -191,10 +182,8 @@ test "a win from before there were results only says that it's finished, however
 }
 
 test "work that was begun before help was counted starts with none" {
-  tab = test_tabs.open_blank_tab()
   rows = `{"ending":"LOW"},{"ending":"RAIN"},{"ending":"RAVE"}`
-  tab.store(:local, storage_key, `{"work":{"1":[` + rows + `]},"winning_initials":{}}`)
-  tab.visit("/?page=1")
+  tab = open_with(`{"work":{"1":[` + rows + `]},"winning_initials":{}}`, "/?page=1")
   tab.click("B")
   expect tab.texts(css(".aside")) == ["blow", "brain", "brave"] and verdict(tab) == "Unaided"
 }
@@ -213,7 +202,7 @@ test "a hint outlasts Ctrl+Z with nothing to undo, and isn't counted again" {
   (id, letter) = each(("1", "b"), ("3", "q"))
   tab = open_page(id)
   for key in ["?", "ctrl+z", "?", letter] { tab.press(key) }
-  expect saved(tab).contains(`"hints":1,`)
+  expect saved_text(tab).contains(`"hints":1,`)
     and initials(tab).starts_with(letter.upper_ascii().repeat(3))
   if id == "1" { expect verdict(tab) == "With 1 hint" }
 }
@@ -222,6 +211,6 @@ test "a hint outlasts choosing the letter that's already there, and isn't counte
   tab = open_page("3")
   paint(tab, "Z", 1, 2)
   for button in ["Hint", "Z", "Hint", "Scrape away the initial"] { tab.click(button) }
-  _ = solve(tab, "3")
+  solve(tab, "3")
   expect verdict(tab) == "With 1 hint"
 }

@@ -1,9 +1,6 @@
 import test_tabs { BrowserTab, css, open_tab, wait }
-import ./app { open_page, status }
 import ./copier { Copier }
-import ./damage { open_with }
-import ./month { miss_a_day }
-import ./streak { solve }
+import ./helpers { miss_a_day, open_page, open_with, solve, status }
 
 fn copy_lines(tab: BrowserTab) -> List<Text> {
   tab.click("Copy result")
@@ -33,7 +30,7 @@ test "only today's page adds the streak" with test_tabs {
   tab = miss_a_day()
   for id in ["2027-03-04", "2027-03-06", "2027-03-05"] {
     tab.visit("/?page={id}")
-    _ = solve(tab, id)
+    solve(tab, id)
     lines = copy_lines(tab)
     boast = if id == "2027-03-05" { "Unaided. Streak: 1 day." } else { "Unaided" }
     expect lines.size == 3 and lines[..2] == ["One Golden Initial, {id}", boast]
@@ -50,7 +47,7 @@ test "a loose leaf's result and an old win can be copied too" with test_tabs {
   expect copy_lines(tab)[1] == "Finished"
   tab.visit("/?page=short-5")
   tab.click("Gloss")
-  _ = solve(tab, "short-5")
+  solve(tab, "short-5")
   expect copy_lines(tab)[..2] == ["One Golden Initial, Short, number 5", "With the gloss"]
 }
 

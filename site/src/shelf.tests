@@ -1,8 +1,11 @@
 import random
 import test_tabs { css, open_tab }
 import time
-import ./app { endings, initials, is_gilded, open_page, paint, swap }
-import ./damage { old_wins }
+import ./helpers {
+  caption, endings, enter_margin, initials, is_gilded, open_page, open_with, paint, saved_text,
+  store, swap,
+}
+import ./samples { old_wins }
 
 with test_tabs
 
@@ -18,11 +21,11 @@ test "work on a page is still there after a reload" {
 test "the site opens at the first unfinished page, and stays there when that's won" {
   tab = open_tab("/")
   tab.click("B")
-  expect tab.texts(css(".caption")) == ["Page 1 of 15"]
+  expect caption(tab) == "Page 1 of 15"
   tab.reload()
-  expect tab.texts(css(".caption")) == ["Page 1 of 15"]
+  expect caption(tab) == "Page 1 of 15"
   tab.visit("/")
-  expect tab.texts(css(".caption")) == ["Page 2 of 15"]
+  expect caption(tab) == "Page 2 of 15"
 }
 
 test "two tabs on different pages both keep their work" {
@@ -37,7 +40,7 @@ test "two tabs on different pages both keep their work" {
 
 test "damaged storage and an unknown page both lead to the first page" {
   tab = open_page("nonsense")
-  tab.store(:local, "one-golden-initial", "[1, 2")
+  store(tab, "[1, 2")
   tab.reload()
   expect endings(tab) == "RAIN LOW RAVE"
 }
@@ -76,14 +79,14 @@ test "the page of the day is today's" {
   tab.visit("/")
   tab.click("Contents")
   tab.click("The Page of the Day")
-  expect tab.texts(css(".caption")) == ["{time.date(Clock.now())}"]
+  expect caption(tab) == "{time.date(Clock.now())}"
   expect tab.count(css(".ending")) == 11
 }
 
 test "the book only says that it has ended once every page is won" {
   others = List.filled_by(13, index => "{index + 3}")
   tab = open_page("1")
-  tab.store(:local, "one-golden-initial", old_wins(others))
+  store(tab, old_wins(others))
   tab.click("B")
   expect not tab.is_visible("Here ends the book. You have illuminated every page.")
   tab.click("Turn the page")
@@ -107,12 +110,12 @@ test "a move in a tab that was left open keeps the work that was done in another
 test "a tab that slept through another's moves catches up, and doesn't save over them" {
   elsewhere = open_tab("/?page=3", browser: "elsewhere")
   paint(elsewhere, "Q", 1, 3)
-  work = elsewhere.stored(:local, "one-golden-initial")
+  work = saved_text(elsewhere)
   tab = open_page("3")
-  tab.store(:local, "one-golden-initial", work, is_heard: false)
+  store(tab, work, is_heard: false)
   paint(tab, "D", 4, 4)
   expect initials(tab) == "QQQ..." and tab.is_disabled("Undo")
-  expect tab.stored(:local, "one-golden-initial") == work
+  expect saved_text(tab) == work
 }
 
 test "a move on one page leaves Undo alone in a tab that's on another" {
@@ -140,12 +143,10 @@ test "play goes on while storage is full, and is saved by the first move once th
 }
 
 test "opening a page writes nothing, even if its saved work can't be resumed" {
-  tab = test_tabs.open_blank_tab()
   misfit = `{"work":{"3":[{"ending":"RAIN"}]}}`
-  tab.store(:local, "one-golden-initial", misfit)
-  tab.visit("/?page=3")
+  tab = open_with(misfit, "/?page=3")
   expect endings(tab) == "UILL REAM UEST RAGON UILT AWN"
-  expect tab.stored(:local, "one-golden-initial") == misfit
+  expect saved_text(tab) == misfit
 }
 
 test "a won page is still locked after a reload, until Start over" {
@@ -164,14 +165,14 @@ test "a loose leaf that was left half done can be found again from the contents"
   tab.click("Contents")
   tab.click("Short")
   paint(tab, "B", 1, 1)
-  (lines, caption) = (endings(tab), tab.texts(css(".caption")).join(""))
+  (lines, name) = (endings(tab), caption(tab))
   tab.close()
 
   later = open_tab("/")
   later.click("Contents")
   later.click(css("a:has(small)"))
   expect endings(later) == lines and initials(later) == "B......."
-  expect later.texts(css(".caption")) == [caption]
+  expect caption(later) == name
 }
 
 test "the contents lead to every page that has unfinished work, whatever kind it is" {
@@ -187,7 +188,7 @@ test "the contents lead to every page that has unfinished work, whatever kind it
   tab = open_tab("/")
   for page in pages {
     tab.visit("/?page={page.id()}")
-    tab.press_in("Margin of line 1", "enter")
+    enter_margin(tab, 0)
     tab.press("x")
   }
 
@@ -202,7 +203,7 @@ test "the contents lead to every page that has unfinished work, whatever kind it
 
 test "a page can be played when nothing can be saved, even if storage is damaged too" {
   tab = test_tabs.open_blank_tab()
-  if each(false, true) { tab.store(:local, "one-golden-initial", "[1, 2") }
+  if each(false, true) { store(tab, "[1, 2") }
   tab.visit("/?page=3")
   tab.set_storage_full(true)
   paint(tab, "Q", 1, 1)

@@ -1,7 +1,8 @@
 // The Sort button, as the player gets it.
 import test_tabs { css }
-import ./app { endings, initials, is_gilded, open_page, paint, status, swap, tap_line }
-import ./record { has_seal, verdict }
+import ./helpers {
+  endings, has_seal, initials, is_gilded, open_page, paint, status, swap, tap_line, verdict,
+}
 
 with test_tabs
 

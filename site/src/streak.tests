@@ -1,12 +1,8 @@
 import test_tabs { BrowserTab, css, wait }
-import ./app { open_page }
-import ./folio { Folio }
+import ./helpers { open_page, streak_shown, verdict, win_by_hints }
 import ./puzzle { Puzzle }
-import ./record { verdict }
 import ./sheet { Sheet }
-import ./solver
 import ./span { Span }
-import ./visits { win }
 
 fn march(day: Int) -> time.Date {
   time.Date.parse("2027-02-28")?.plus_days(day) else panic("the tests stay near 2027")
@@ -63,39 +59,11 @@ test "the first and last dates of all have streaks" {
   expect Streak.of(progress, date) == Streak { days: 1, best: 1 }
 }
 
-pub fn streak_shown(tab: BrowserTab, within: Str = ".colophon") -> Text {
-  tab.texts(css("{within} .streak")).join("")
-}
-
-// Plays one of the solver's answers by the keyboard, with no help. With `stops_short`, the last
-// initial's rows are marked, and its letter is returned for the test to choose.
-pub fn solve(tab: BrowserTab, id: Str, stops_short: Bool = false) -> Text {
-  puzzle = Folio.read(id)?.entry().puzzle else panic("that's a page")
-  goal = solver.answers(puzzle)[0].played(puzzle) else panic("an answer can be played")
-  for row, line in goal.lines {
-    from = tab.texts(css(".ending")).find(line.ending) else panic("the page has every line")
-    if from != row {
-      for it in [from, row] { tab.press_in(css("#line-{it}"), "enter") }
-    }
-  }
-
-  initials = goal.margin.initials()
-  for index, initial in initials {
-    for row in [initial.span.top, initial.span.bottom] {
-      tab.press_in(css("#margin-{row}"), "enter")
-    }
-
-    if not stops_short or index < initials.size - 1 { tab.press(initial.letter.name) }
-  }
-
-  initials[initials.size - 1].letter.name
-}
-
 test "a won daily page shows the streak, which follows the date while it's left open"
     with test_tabs {
   tab = open_page("2027-03-01")
   expect streak_shown(tab) == ""
-  win(tab)
+  win_by_hints(tab)
   expect verdict(tab).starts_with("With ") and streak_shown(tab) == "Streak: 1 day. Best: 1 day."
   wait(38h + 59m)
   expect streak_shown(tab) == "Streak: 1 day. Best: 1 day."

@@ -1,10 +1,10 @@
 // One page that's open in several tabs is one piece of work.
 import random { Rng }
 import test_tabs { BrowserTab, css }
-import ./app { endings, initials, open_page }
 import ./folio { Folio }
+import ./helpers { endings, enter_line, has_seal, initials, open_page, paint, swap, verdict }
 import ./letters { Letter }
-import ./record { has_seal, verdict }
+import ./margin { sketch }
 import ./sheet { Sheet }
 import ./span { Span }
 
@@ -22,13 +22,9 @@ fn random_step(rows: Size, edit rng: Rng) -> Step {
   }
 }
 
-// This uses a key, since a click on a line needs Chromium, which is much slower.
-fn tap_row(tab: BrowserTab, row: Size) { tab.press_in(css("#line-{row}"), "enter") }
-
 fn shows(tab: BrowserTab, sheet: Sheet) -> Bool {
-  margin = sheet.margin.letters.map(it => it?.capital() else ".")
   endings(tab) == sheet.lines.map(line => line.ending).join(" ")
-    and initials(tab) == margin.join("")
+    and initials(tab) == sketch(sheet.margin)
 }
 
 test "every tab shows the moves of all of them, and can only undo its own latest ones" {
@@ -44,11 +40,11 @@ test "every tab shows the moves of all of them, and can only undo its own latest
     tab.press("escape")
     match step {
       :swap(one, other) => {
-        for row in [one, other] { tap_row(tab, row) }
+        for row in [one, other] { enter_line(tab, row) }
         sheet.swap(one, other)
       }
       :paint(letter, row) => {
-        tap_row(tab, row)
+        enter_line(tab, row)
         tab.click(letter.capital())
         _ = sheet.paint(letter, Span.at(row)) catch _ {}
       }

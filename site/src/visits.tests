@@ -1,12 +1,10 @@
 // Which page an address opens, and what the address then says.
 import random
 import test_tabs { BrowserTab, css, open_tab }
-import ./app { is_gilded, open_page, status }
 import ./folio { Folio }
+import ./helpers { caption, enter_line, is_gilded, open_page, win_by_hints }
 
 with test_tabs
-
-fn caption(tab: BrowserTab) -> Text { tab.texts(css(".caption")).join("") }
 
 fn warnings(tab: BrowserTab) -> List<Text> { tab.texts(css(".warning")) }
 
@@ -45,11 +43,11 @@ test "the bare address gets no message, even with a tag that another site has ad
 test "the message outlasts all but a move or a turn of the page, and doesn't come back" {
   tab = open_page("16")
   for key in ["?", "escape", "ctrl+z", "backspace"] { tab.press(key) }
-  tab.press_in(css("#line-0"), "enter")
+  enter_line(tab, 0)
   expect warnings(tab).size == 1
 
   if each(true, false) {
-    tab.press_in(css("#line-1"), "enter")
+    enter_line(tab, 1)
     expect warnings(tab).is_empty()
     tab.press("ctrl+z")
   } else {
@@ -73,27 +71,6 @@ test "the bare address becomes the page's own, so Back and a friend both get tha
   expect caption(open_tab(tab.address(), browser: "friend")) == "Page 2 of 15"
 }
 
-// Makes the move that the status line hints at. A swap's second line is the last word of its hint.
-pub fn follow_hint(tab: BrowserTab) {
-  words = status(tab).replace(".", "").words().list().map(word => Text(word))
-  if words[1] == "swapping" {
-    row = tab.texts(css(".ending")).find(words[4]) else panic("a hint names a line of the page")
-    tab.press_in(css("#line-{row}"), "enter")
-  } else if words[1] == "page" {
-    tab.press("backspace")
-  } else {
-    tab.press(words[1].lower_ascii())
-  }
-}
-
-// Hints win any page.
-pub fn win(tab: BrowserTab) {
-  while tab.is_enabled("Hint") {
-    tab.press("?")
-    follow_hint(tab)
-  }
-}
-
 test "however a page was reached, its address gives it to a friend, and Back goes one page" {
   set_time_limit(120s)
   var rng = random.new(each(0..4)), history: List<Int> = [1], at = 0, won = Set<Int>()
@@ -108,7 +85,7 @@ test "however a page was reached, its address gives it to a friend, and Back goe
         arrival = first
       }
       2 => {
-        win(tab)
+        win_by_hints(tab)
         won.add(history[at])
       }
       3 => if won.has(history[at]) {

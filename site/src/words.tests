@@ -1,7 +1,6 @@
 // The word that's shown beside each ending is whole, however long the two are.
 import test_tabs { BrowserTab, css }
-import ./app { open_page, paint }
-import ./visits { win }
+import ./helpers { open_page, paint, win_by_hints }
 
 with test_tabs
 
@@ -23,7 +22,7 @@ fn shows_whole_words(tab: BrowserTab) -> Bool {
 test "the word beside PARROW reads sparrow in full" {
   set_time_limit(120s)
   tab = open_page("2027-02-25")
-  win(tab)
+  win_by_hints(tab)
   for width in [1280, 390] {
     tab.resize(width, 800)
     word = tab.bounding_box(css(".aside", text: "sparrow"))
