@@ -1,8 +1,8 @@
 // Help and results, as the player gets them.
 import test_tabs { BrowserTab, css, open_tab }
 import ./helpers {
-  enter_line, has_seal, initials, open_page, open_with, paint, saved_text, solve, status, store,
-  swap, tap_line, verdict, win_by_hints,
+  enter_line, has_seal, initials, open_page, open_with, paint, saved_text, solve, status, swap,
+  tap_line, verdict,
 }
 import ./samples { old_wins }
 
@@ -53,26 +53,6 @@ test "Gloss goes off when another page is opened, and isn't counted there" {
   expect not saved_text(tab).contains(`"2"`)
   tab.back()
   expect tab.count(css(".gloss")) == 0
-}
-
-test "a tab that slept through another's moves gets a hint for the page as it now is" {
-  elsewhere = open_tab("/?page=3", browser: "elsewhere")
-  for key in ["?", "q"] { elsewhere.press(key) }
-  tab = open_page("3")
-  store(tab, saved_text(elsewhere), is_heard: false)
-  tab.click("Hint")
-  expect initials(tab) == "QQQ..." and status(tab) == "Try D beside lines 4 to 6."
-  expect saved_text(tab).contains(`"hints":2,`)
-}
-
-test "help in one tab leaves another's mark and Undo alone" {
-  (one, other) = (open_page("3"), open_page("3"))
-  paint(one, "Q", 1, 1)
-  other.click("Hint")
-  other.click("Gloss")
-  expect one.count(css(".mark")) == 1 and one.count(css(".gloss")) == 0
-  one.click("Undo")
-  expect initials(one) == "......" and saved_text(one).contains(`"hints":1,"had_gloss":true`)
 }
 
 test "help is given while storage is full, and is saved by the first move once there's room" {
@@ -140,37 +120,6 @@ test "winning again without help doesn't earn a seal" {
   tab.reload()
   tab.click("G")
   expect verdict(tab) == "With the gloss" and not has_seal(tab)
-}
-
-test "a hint in one tab counts toward a win in another" {
-  (one, other) = (open_page("1"), open_page("1"))
-  one.click("Hint")
-  other.click("B")
-  expect verdict(one) == "With 1 hint" and verdict(other) == "With 1 hint"
-}
-
-test "a tab that slept through another's help or win takes neither back" {
-  elsewhere = open_tab("/?page=1", browser: "elsewhere")
-  elsewhere.click("Hint")
-  if each(false, true) {
-    for button in ["B", "Start over"] { elsewhere.click(button) }
-  }
-
-  tab = open_page("1")
-  store(tab, saved_text(elsewhere), is_heard: false)
-  tab.click("G")
-  expect verdict(tab) == "With 1 hint"
-}
-
-test "a winning move that's dropped, because the tab had missed a move, fixes no result" {
-  elsewhere = open_tab("/?page=1", browser: "elsewhere")
-  elsewhere.click("T")
-  tab = open_page("1")
-  store(tab, saved_text(elsewhere), is_heard: false)
-  tab.click("B")
-  expect initials(tab) == "TTT"
-  win_by_hints(tab)
-  expect verdict(tab) == "With 2 hints"
 }
 
 test "a win from before there were results only says that it's finished, however it's won again" {

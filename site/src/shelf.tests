@@ -28,16 +28,6 @@ test "the site opens at the first unfinished page, and stays there when that's w
   expect caption(tab) == "Page 2 of 15"
 }
 
-test "two tabs on different pages both keep their work" {
-  (one, other) = (open_page("3"), open_page("4"))
-  paint(one, "Q", 1, 1)
-  paint(other, "T", 2, 3)
-  paint(one, "D", 4, 4)
-  one.reload()
-  other.reload()
-  expect is_gilded(one, "Q") and is_gilded(one, "D") and is_gilded(other, "T")
-}
-
 test "damaged storage and an unknown page both lead to the first page" {
   tab = open_page("nonsense")
   store(tab, "[1, 2")
@@ -96,34 +86,6 @@ test "the book only says that it has ended once every page is won" {
   expect tab.is_visible("Here ends the book. You have illuminated every page.")
   tab.click("Take a loose leaf")
   expect tab.is_visible("A Loose Leaf")
-}
-
-test "a move in a tab that was left open keeps the work that was done in another" {
-  (left_open, other) = (open_page("3"), open_page("3"))
-  swap(other, "REAM", "UILT")
-  paint(other, "Q", 1, 3)
-  paint(left_open, "D", 4, 4)
-  other.reload()
-  expect endings(other) == "UILL UILT UEST RAGON REAM AWN" and initials(other) == "QQQD.."
-}
-
-test "a tab that slept through another's moves catches up, and doesn't save over them" {
-  elsewhere = open_tab("/?page=3", browser: "elsewhere")
-  paint(elsewhere, "Q", 1, 3)
-  work = saved_text(elsewhere)
-  tab = open_page("3")
-  store(tab, work, is_heard: false)
-  paint(tab, "D", 4, 4)
-  expect initials(tab) == "QQQ..." and tab.is_disabled("Undo")
-  expect saved_text(tab) == work
-}
-
-test "a move on one page leaves Undo alone in a tab that's on another" {
-  (one, other) = (open_page("3"), open_page("4"))
-  paint(one, "Q", 1, 1)
-  paint(other, "T", 2, 3)
-  one.click("Undo")
-  expect initials(one) == "......" and initials(other) == ".TT...."
 }
 
 test "play goes on while storage is full, and is saved by the first move once there's room" {
@@ -211,15 +173,4 @@ test "a page can be played when nothing can be saved, even if storage is damaged
   expect initials(tab) == "Q..D.."
   tab.click("Undo")
   expect initials(tab) == "Q....."
-}
-
-test "a tab that once couldn't save doesn't erase what another has saved since" {
-  (one, other) = (open_page("3"), open_page("1"))
-  one.set_storage_full(true)
-  one.click("Sort")
-  one.set_storage_full(false)
-  other.click("B")
-  paint(one, "D", 1, 1)
-  for tab in [one, other] { tab.reload() }
-  expect initials(one) == "D....." and initials(other) == "BBB"
 }

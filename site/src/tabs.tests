@@ -1,14 +1,118 @@
-// One page that's open in several tabs is one piece of work.
+// One page that's open in several tabs is one piece of work. Tabs that meet damaged text are in
+// damage.tests.
 import random { Rng }
-import test_tabs { BrowserTab, css }
+import test_tabs { BrowserTab, css, open_tab }
 import ./folio { Folio }
-import ./helpers { endings, enter_line, has_seal, initials, open_page, paint, swap, verdict }
+import ./helpers {
+  endings, enter_line, has_seal, initials, is_gilded, open_page, paint, saved_text, status, store,
+  swap, verdict, win_by_hints,
+}
 import ./letters { Letter }
 import ./margin { sketch }
 import ./sheet { Sheet }
 import ./span { Span }
 
 with test_tabs
+
+test "two tabs on different pages both keep their work" {
+  (one, other) = (open_page("3"), open_page("4"))
+  paint(one, "Q", 1, 1)
+  paint(other, "T", 2, 3)
+  paint(one, "D", 4, 4)
+  one.reload()
+  other.reload()
+  expect is_gilded(one, "Q") and is_gilded(one, "D") and is_gilded(other, "T")
+}
+
+test "a move in a tab that was left open keeps the work that was done in another" {
+  (left_open, other) = (open_page("3"), open_page("3"))
+  swap(other, "REAM", "UILT")
+  paint(other, "Q", 1, 3)
+  paint(left_open, "D", 4, 4)
+  other.reload()
+  expect endings(other) == "UILL UILT UEST RAGON REAM AWN" and initials(other) == "QQQD.."
+}
+
+test "a tab that slept through another's moves catches up, and doesn't save over them" {
+  elsewhere = open_tab("/?page=3", browser: "elsewhere")
+  paint(elsewhere, "Q", 1, 3)
+  work = saved_text(elsewhere)
+  tab = open_page("3")
+  store(tab, work, is_heard: false)
+  paint(tab, "D", 4, 4)
+  expect initials(tab) == "QQQ..." and tab.is_disabled("Undo")
+  expect saved_text(tab) == work
+}
+
+test "a move on one page leaves Undo alone in a tab that's on another" {
+  (one, other) = (open_page("3"), open_page("4"))
+  paint(one, "Q", 1, 1)
+  paint(other, "T", 2, 3)
+  one.click("Undo")
+  expect initials(one) == "......" and initials(other) == ".TT...."
+}
+
+test "a tab that once couldn't save doesn't erase what another has saved since" {
+  (one, other) = (open_page("3"), open_page("1"))
+  one.set_storage_full(true)
+  one.click("Sort")
+  one.set_storage_full(false)
+  other.click("B")
+  paint(one, "D", 1, 1)
+  for tab in [one, other] { tab.reload() }
+  expect initials(one) == "D....." and initials(other) == "BBB"
+}
+
+test "a tab that slept through another's moves gets a hint for the page as it now is" {
+  elsewhere = open_tab("/?page=3", browser: "elsewhere")
+  for key in ["?", "q"] { elsewhere.press(key) }
+  tab = open_page("3")
+  store(tab, saved_text(elsewhere), is_heard: false)
+  tab.click("Hint")
+  expect initials(tab) == "QQQ..." and status(tab) == "Try D beside lines 4 to 6."
+  expect saved_text(tab).contains(`"hints":2,`)
+}
+
+test "help in one tab leaves another's mark and Undo alone" {
+  (one, other) = (open_page("3"), open_page("3"))
+  paint(one, "Q", 1, 1)
+  other.click("Hint")
+  other.click("Gloss")
+  expect one.count(css(".mark")) == 1 and one.count(css(".gloss")) == 0
+  one.click("Undo")
+  expect initials(one) == "......" and saved_text(one).contains(`"hints":1,"had_gloss":true`)
+}
+
+test "a hint in one tab counts toward a win in another" {
+  (one, other) = (open_page("1"), open_page("1"))
+  one.click("Hint")
+  other.click("B")
+  expect verdict(one) == "With 1 hint" and verdict(other) == "With 1 hint"
+}
+
+test "a tab that slept through another's help or win takes neither back" {
+  elsewhere = open_tab("/?page=1", browser: "elsewhere")
+  elsewhere.click("Hint")
+  if each(false, true) {
+    for button in ["B", "Start over"] { elsewhere.click(button) }
+  }
+
+  tab = open_page("1")
+  store(tab, saved_text(elsewhere), is_heard: false)
+  tab.click("G")
+  expect verdict(tab) == "With 1 hint"
+}
+
+test "a winning move that's dropped, because the tab had missed a move, fixes no result" {
+  elsewhere = open_tab("/?page=1", browser: "elsewhere")
+  elsewhere.click("T")
+  tab = open_page("1")
+  store(tab, saved_text(elsewhere), is_heard: false)
+  tab.click("B")
+  expect initials(tab) == "TTT"
+  win_by_hints(tab)
+  expect verdict(tab) == "With 2 hints"
+}
 
 type Step = swap(Size, Size) | paint(Letter, Size) | undo | start_over | reload
 
