@@ -2,7 +2,9 @@ import test_tabs { BrowserTab, css, open_tab }
 import ./art/layout { Layout, letter_frame }
 import ./art/pen
 import ./art/versals
-import ./helpers { endings, initials, is_gilded, open_page, paint, status, swap, tap_line }
+import ./helpers {
+  endings, initials, is_gilded, open_page, paint, read_hint, status, swap, tap_line,
+}
 import ./span { Span }
 
 with test_tabs
@@ -53,6 +55,16 @@ test "each broken rule is explained, and changes nothing" {
   paint(tab, "N", 4, 5)
   expect status(tab) == "There's no gold left. Make an initial taller, or scrape one away."
   expect tab.texts(css(".aside")) == ["", "time", "tallow", "", "", "coast", ""]
+}
+
+test "a letter for just the middle line of an initial is refused" {
+  tab = open_page("3")
+  paint(tab, "Q", 1, 3)
+  tab.press("escape")
+  tap_line(tab, "REAM")
+  tab.click("D")
+  expect status(tab) == "That would cut the Q in two."
+  expect initials(tab) == "QQQ..." and tab.is_visible("1 leaf of gold left")
 }
 
 test "the page doesn't suggest swapping an inked line" {
@@ -106,6 +118,17 @@ test "each hint selects what it's about, so that one more tap follows it" {
   expect status(tab) == "Try swapping OTION with OAST."
   tap_line(tab, "OAST")
   expect is_gilded(tab, "T") and is_gilded(tab, "N")
+}
+
+test "a hint names just one of two initials that clash, and scraping it leaves the other" {
+  tab = open_page("2")
+  paint(tab, "G", 1, 1)
+  paint(tab, "W", 4, 4)
+  tab.click("Hint")
+  expect status(tab) == "These initials can't all stay. Try scraping away the G."
+  expect read_hint(tab) == :scrape
+  tab.click("Scrape away the initial")
+  expect initials(tab) == "...W.."
 }
 
 test "a hinted letter moves to the marked rows, and one Undo takes it back" {

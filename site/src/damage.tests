@@ -46,6 +46,15 @@ test "text that can't be read at all starts the game afresh, and says so" {
   expect is_gilded(tab, "B") and finished(tab) == "1 of 15 finished"
 }
 
+test "a second damaged text is set aside under a number, and the first stays just where it was" {
+  tab = open_with("[1, 2", "/?page=1")
+  tab.click("T")
+  store(tab, "[3, 4")
+  tab.reload()
+  tab.click("D")
+  expect unread_text(tab) == "[1, 2" and tab.stored(:local, "{unread_key}.2") == "[3, 4"
+}
+
 fn expect_work(tab: BrowserTab, page: Kept) {
   tab.visit("/?page={page.id}")
   words = page.words.words().list()

@@ -52,6 +52,16 @@ test "a drag along the margin marks rows, and then resizes their initial" {
   expect tab.texts(css(".aside")) == ["totion?", "time", "tallow", "", "", "", ""]
 }
 
+test "a drag from a bare row marks an initial that it crosses, and just that one is scraped away" {
+  tab = open_page("3")
+  paint(tab, "Q", 1, 2)
+  paint(tab, "D", 4, 5)
+  tab.press("escape")
+  drag(tab, "Margin of line 3", "Margin of line 6")
+  tab.click("Scrape away the initial")
+  expect initials(tab) == "QQ...." and tab.is_visible("1 leaf of gold left")
+}
+
 test "an initial is drawn beside just the lines that it serves" {
   tab = open_page("4")
   paint(tab, "N", 4, 5)

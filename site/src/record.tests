@@ -163,3 +163,13 @@ test "a hint outlasts choosing the letter that's already there, and isn't counte
   solve(tab, "3")
   expect verdict(tab) == "With 1 hint"
 }
+
+test "a hinted win is saved as just this text" {
+  tab = open_page("1")
+  for button in ["Hint", "B"] { tab.click(button) }
+  expect saved_text(tab)
+    == `{"work":{"1":[{"ending":"RAIN","letter":"b"},{"ending":"LOW","letter":"b"},`
+      + `{"ending":"RAVE","letter":"b"}]},`
+      + `"records":{"1":{"page":"1","hints":1,"had_gloss":false,"won_on":"2027-03-01"}},`
+      + `"winning_initials":{"1":["b"]}}`
+}

@@ -1,5 +1,5 @@
 import random
-import test_tabs { css, open_tab }
+import test_tabs { css, open_tab, wait }
 import time
 import ./helpers {
   caption, endings, enter_margin, initials, is_gilded, open_page, open_with, paint, saved_text,
@@ -135,6 +135,20 @@ test "a loose leaf that was left half done can be found again from the contents"
   later.click(css("a:has(small)"))
   expect endings(later) == lines and initials(later) == "B......."
   expect caption(later) == name
+}
+
+test "a daily page that's half done is listed as set aside just when its day is over" {
+  tab = open_page("2027-03-01")
+  for button in ["Sort", "Contents"] { tab.click(button) }
+  expect tab.texts(css("a[href='?page=2027-03-01'] > *")) == ["The Page of the Day", "begun"]
+  expect not tab.is_visible("Set aside")
+  tab.click("Close")
+  wait(24h)
+  tab.click("Contents")
+  expect tab.texts(css("a[href='?page=2027-03-02'] .title")) == ["The Page of the Day"]
+  expect tab.is_visible("Set aside")
+  expect tab.texts(css(".pages:last-child a[href='?page=2027-03-01'] > *"))
+    == ["2027-03-01", "begun"]
 }
 
 test "the contents lead to every page that has unfinished work, whatever kind it is" {

@@ -2,7 +2,7 @@
 import random
 import test_tabs { BrowserTab, css, open_tab }
 import ./folio { Folio }
-import ./helpers { caption, enter_line, is_gilded, open_page, win_by_hints }
+import ./helpers { caption, enter_line, is_gilded, open_page, solve, win_by_hints }
 
 with test_tabs
 
@@ -112,4 +112,19 @@ test "however a page was reached, its address gives it to a friend, and Back goe
     friend.visit(tab.address())
     expect caption(tab) == "Page {history[at]} of 15" and caption(friend) == caption(tab)
   }
+}
+
+test "if just the last page is won, it turns to the first" {
+  tab = open_page("15")
+  solve(tab, "15")
+  tab.click("Turn the page")
+  expect caption(tab) == "Page 1 of 15" and tab.address() == "/?page=1"
+}
+
+test "a won loose leaf offers one just as long, and a won daily page a middling one" {
+  (id, length, lines) = each(("long-5", "long", 13), ("2027-03-01", "middling", 10))
+  tab = open_page(id)
+  solve(tab, id)
+  tab.click("Take a loose leaf")
+  expect tab.address().starts_with("/?page={length}-") and tab.count(css(".ending")) == lines
 }
