@@ -6,7 +6,7 @@ import ./helpers {
   caption, enter_line, enter_margin, has_seal, initials, is_gilded, open_page, open_with, paint,
   saved_key, saved_text, solve, store, streak_shown, unread_key, unread_text, verdict, win_by_hints,
 }
-import ./salvage
+import ./scraps
 import ./samples { Kept, intact_text, kept_pages, old_wins, record_entries, text_with_records }
 import ./solver
 
@@ -265,8 +265,8 @@ test "nor does a move after Back lose the win that was saved just before the dam
 // What the saved text has for each page but these, as it's written.
 fn entries_except(tab: BrowserTab, ids: [Text]) -> List<Text> {
   text = saved_text(tab)
-  scraps = salvage.lists(text) + salvage.objects(text).filter(it => it.value.contains(`"page"`))
-  scraps.filter(it => not ids.has(it.id)).map(it => "{it.id}:{it.value}").sorted()
+  entries = scraps.lists(text) + scraps.objects(text).filter(it => it.value.contains(`"page"`))
+  entries.filter(it => not ids.has(it.id)).map(it => "{it.id}:{it.value}").sorted()
 }
 
 fn play_at_random(tab: BrowserTab, edit rng: Rng) {

@@ -1,4 +1,4 @@
-// What the browser remembers between visits.
+// What a player has done on each page, which the browser remembers between visits.
 import json { Json }
 import time
 import ./folio { Folio }
@@ -7,18 +7,18 @@ import ./lexicon
 import ./puzzle { Puzzle }
 import ./record { Aid, Record }
 import ./replay { replay }
-import ./salvage { lists, names, objects }
 import ./sheet { Sheet }
-import ./solver
 
-data Row is Json { ending: Text, letter: Letter? = none }
+pub data Row { ending: Text, letter: Letter? = none }
+
+pub Row is Json
 
 // The maps are keyed by a page's id. A page stays in `winning_initials` even if it's begun again.
 pub type Progress {
-  work: Map<Text, List<Row>> = Map(),
-  records: Map<Text, Record> = Map(),
+  pub readonly work: Map<Text, List<Row>> = Map(),
+  pub readonly records: Map<Text, Record> = Map(),
   // This comes last, since `salvage` takes any list of letters after its name for a win.
-  winning_initials: Map<Text, List<Letter>> = Map(),
+  pub readonly winning_initials: Map<Text, List<Letter>> = Map(),
 }
   // Nothing takes back help, or changes a result.
   claim every pub method {
@@ -40,14 +40,19 @@ pub type Progress {
 
 pub Progress is Json { null_is_none = false }
 
-const field_names: List<Text> = [
-  "ending", "letter", "page", "hints", "had_gloss", "won_on", "work", "records", "winning_initials",
-]
-
 pub fn Progress.new() -> Progress {
   claim every page: Folio { not result.has_won(page) and not result.has_seal(page) }
 
   Progress {}
+}
+
+// Puts together the entries that salvage.stet has kept.
+pub fn Progress.of(
+  take work: Map<Text, List<Row>>,
+  take records: Map<Text, Record>,
+  take winning_initials: Map<Text, List<Letter>>,
+) -> Progress {
+  Progress { work, records, winning_initials }
 }
 
 // Saves a sheet in place of `seen`, unless another tab has changed the page since then.
@@ -185,7 +190,7 @@ pub fn Progress.days_on_time(self) -> Set<Int> {
   days
 }
 
-spec fn describes(rows: [Row], sheet: Sheet) -> Bool {
+pub spec fn describes(rows: [Row], sheet: Sheet) -> Bool {
   sheet.lines.all_distinct(line => line.ending)
     and rows.size == sheet.lines.size
     and every at, row in rows {
@@ -206,7 +211,7 @@ pub fn Progress.resume(self, page: Folio, puzzle: Puzzle) -> Sheet {
   set_out(rows, puzzle) else Sheet(puzzle)
 }
 
-fn set_out(rows: [Row], puzzle: Puzzle) -> Sheet? {
+pub fn set_out(rows: [Row], puzzle: Puzzle) -> Sheet? {
   replay(puzzle, rows.map(row => row.ending), rows.map(row => row.letter))
 }
 
@@ -238,154 +243,4 @@ pub fn Progress.unconfirmed_wins(self) -> List<Folio> {
     .filter(id => @records.get(id)?.won_on is none)
     .filter_map(id => Folio.read(id))
     .filter(page => not @is_begun(page) or @is_under_way(page))
-}
-
-// Some pages' puzzles, by id. Composing a page takes a moment, so the work and initials of any
-// other page are trusted to fit it.
-pub type Puzzles = Map<Text, Puzzle>
-
-pub const book_puzzles: Puzzles = Map.of(folio.bound_pages(), it => (it.id(), it.entry().puzzle))
-
-// Whether the rules let this page be won with just these initials.
-spec fn is_a_win(letters: [Letter], puzzle: Puzzle) -> Bool {
-  any sheet: Sheet {
-    sheet.puzzle == puzzle
-      and sheet.is_won()
-      and every letter in Letter.all { letters.has(letter) == sheet.margin.letters.has(letter) }
-  }
-}
-
-spec fn has_no_false_win(progress: Progress, puzzles: Puzzles) -> Bool {
-  every id, letters in progress.winning_initials {
-    if puzzles.get(id) is some(puzzle) { is_a_win(letters, puzzle) }
-  }
-}
-
-// Reads saved text, or gives none if any of it is damaged.
-pub fn read_intact(text: Str, puzzles: Puzzles) -> Progress? {
-  claim if result is some(intact) { has_no_false_win(intact, puzzles) }
-
-  progress = try json.try_decode<Progress>(text)
-
-  // That skips a name that's been garbled. The strict reader would add a quarter to the download.
-  if not names(text).all(name => field_names.has(name) or is_page_id(name)) { return none }
-  if progress.sound_part(puzzles) == progress { progress } else { none }
-}
-
-// All that can still be read of damaged text. If damage has given an entry another page's id, that
-// page keeps the one that suits it.
-pub fn salvage(text: Str, puzzles: Puzzles) -> Progress {
-  claim has_no_false_win(result, puzzles)
-
-  var progress = Progress()
-  for scrap in lists(text) {
-    page = Folio.read(scrap.id) else continue
-    rows = json.try_decode<List<Row>>(scrap.value) else continue
-    if not progress.work.has(scrap.id) or set_out(rows, page.entry().puzzle) is not none {
-      progress.work[scrap.id] = rows
-    }
-  }
-
-  for scrap in lists(text.cut_text(`"winning_initials"`).1 else text) {
-    page = Folio.read(scrap.id) else continue
-    letters = json.try_decode<List<Letter>>(scrap.value) else continue
-    if not progress.winning_initials.has(scrap.id) or could_win(letters, page.entry().puzzle) {
-      progress.winning_initials[scrap.id] = letters
-    }
-  }
-
-  progress.records = records_in(text)
-  progress.sound_part(puzzles)
-}
-
-// If damage has left a page with two, it keeps the one that has got further.
-fn records_in(text: Str) -> Map<Text, Record> {
-  var records = Map<Text, Record>()
-  for scrap in objects(text) {
-    record = json.try_decode<Record>(scrap.value) else continue
-    if record.page != scrap.id { continue }
-    if records.get(scrap.id) is some(other) and other.extent() >= record.extent() { continue }
-    records[scrap.id] = record
-  }
-
-  records
-}
-
-// A tab that's been open since before there were records takes them for damage. Its next move sets
-// the text aside and saves one without them, so they're fetched back from there.
-pub fn Progress.with_records_restored(take self, set_aside: Str) -> Progress {
-  if set_aside.is_empty() or not @records.is_empty() { return self }
-  Progress { ..self, records: records_in(set_aside) }.sound_part(Map())
-}
-
-fn could_win(letters: [Letter], puzzle: Puzzle) -> Bool {
-  claim if result { is_a_win(letters, puzzle) }
-
-  for answer in solver.answers(puzzle) {
-    if answer.groups.size != letters.size { continue }
-    if not answer.groups.all(group => letters.has(group.letter)) { continue }
-
-    sheet = answer.played(puzzle) else continue
-    if sheet.is_won() and Letter.all.all(it => letters.has(it) == sheet.margin.letters.has(it)) {
-      return true
-    }
-  }
-
-  false
-}
-
-// Leaves out the entries that are empty, name no page, or don't fit their page.
-pub fn Progress.sound_part(self, puzzles: Puzzles) -> Progress {
-  claim has_no_false_win(result, puzzles)
-
-  // No page loses initials that could win it, or any work that could be resumed, whatever the other
-  // entries hold.
-  claim every id, letters in @winning_initials {
-    if is_page_id(id) and not letters.is_empty() and may_win(letters, puzzles.get(id)) {
-      result.winning_initials.get(id) == letters
-    }
-  }
-
-  claim every id, letters in result.winning_initials { @winning_initials.get(id) == letters }
-
-  claim every id, rows in @work {
-    every left: Sheet {
-      is_for_page = is_page_id(id) and (not puzzles.has(id) or puzzles.get(id) == left.puzzle)
-      if is_for_page and not rows.is_empty() and describes(rows, left) {
-        result.work.get(id) == rows
-      }
-    }
-  }
-
-  // Nor does any help or result go, if it's under its own page's id.
-  claim every id, record in @records {
-    has_news = record.hints > 0 or record.had_gloss or record.won_on is not none
-    if is_page_id(id) and record.page == id and has_news { result.records.get(id) == record }
-  }
-
-  var sound = copy self
-  sound.work.retain(
-    (id, rows) => is_page_id(id) and not rows.is_empty() and may_fit(rows, puzzles.get(id))
-  )
-  sound.winning_initials.retain(
-    (id, letters) => is_page_id(id) and not letters.is_empty() and may_win(letters, puzzles.get(id))
-  )
-  sound.records.retain(
-    (id, record) => is_page_id(id) and record.page == id and not record.is_blank()
-  )
-  sound
-}
-
-fn is_page_id(id: Str) -> Bool { Folio.read(id) is some(page) and page.id() == id }
-
-fn may_fit(rows: [Row], puzzle: read Puzzle?) -> Bool {
-  claim every left: Sheet {
-    if (puzzle is none or puzzle == left.puzzle) and describes(rows, left) { result }
-  }
-
-  set_out(rows, puzzle else return true) is not none
-}
-
-fn may_win(letters: [Letter], puzzle: read Puzzle?) -> Bool {
-  could_win(letters, puzzle else return true)
 }

@@ -1,36 +1,164 @@
-// Finds the entries in saved text that may no longer be JSON.
+// Reads saved text, finds any damage in it, and keeps all that's sound.
+import json
+import ./folio { Folio }
+import ./letters { Letter }
+import ./progress { Progress, Row, describes, set_out }
+import ./puzzle { Puzzle }
+import ./record { Record }
+import ./scraps { lists, names, objects }
+import ./sheet { Sheet }
+import ./solver
 
-// An entry is written `"id":[…]` or `"id":{…}`, and holds no other brackets of its own kind.
-pub data Scrap { id: Text, value: Text }
+const field_names: List<Text> = [
+  "ending", "letter", "page", "hints", "had_gloss", "won_on", "work", "records", "winning_initials",
+]
 
-pub fn lists(text: Str) -> List<Scrap> { scraps(text, '[', ']') }
+// Some pages' puzzles, by id. Composing a page takes a moment, so the work and initials of any
+// other page are trusted to fit it.
+pub type Puzzles = Map<Text, Puzzle>
 
-pub fn objects(text: Str) -> List<Scrap> { scraps(text, '{', '}') }
+pub const book_puzzles: Puzzles = Map.of(folio.bound_pages(), it => (it.id(), it.entry().puzzle))
 
-// Each is found by its own characters alone, so nothing before or after it can hide it.
-fn scraps(text: Str, open: u8, close: u8) -> List<Scrap> {
-  pieces = text.split(open).list()
-  var found = List<Scrap>()
-  for at in 1..pieces.size {
-    (lead, some(gap)) = pieces[at - 1].cut_last(':') else continue
-    if not gap.is_blank() { continue }
-    id = last_name(lead) else continue
-    (items, some(_)) = pieces[at].cut(close) else continue
-    found.push(Scrap { id, value: "{Char(open)}{items}{Char(close)}" })
+// Whether the rules let this page be won with just these initials.
+spec fn is_a_win(letters: [Letter], puzzle: Puzzle) -> Bool {
+  any sheet: Sheet {
+    sheet.puzzle == puzzle
+      and sheet.is_won()
+      and every letter in Letter.all { letters.has(letter) == sheet.margin.letters.has(letter) }
   }
-
-  found
 }
 
-// Whatever stands in quotes before a colon.
-pub fn names(text: Str) -> List<Str> { text.split(':').list().filter_map(lead => last_name(lead)) }
+spec fn has_no_false_win(progress: Progress, puzzles: Puzzles) -> Bool {
+  every id, letters in progress.winning_initials {
+    if puzzles.get(id) is some(puzzle) { is_a_win(letters, puzzle) }
+  }
+}
 
-fn last_name(lead: Str) -> Str? { (try lead.trim().strip_suffix(`"`)).cut_last('"').1 }
+// Reads saved text, or gives none if any of it is damaged.
+pub fn read_intact(text: Str, puzzles: Puzzles) -> Progress? {
+  claim if result is some(intact) { has_no_false_win(intact, puzzles) }
 
-expect lists(`{"a": {"1" : [2], "3":[4,"5":[], 6:[7], "8"[9]`)
-  == [Scrap { id: "1", value: "[2]" }, Scrap { id: "5", value: "[]" }]
+  progress = try json.try_decode<Progress>(text)
 
-expect objects(`{"a": {"1" : {"b":2}, "3":{"b":4,"5":[{}], "6"{}`)
-  == [Scrap { id: "1", value: `{"b":2}` }]
+  // That skips a name that's been garbled. The strict reader would add a quarter to the download.
+  if not names(text).all(name => field_names.has(name) or is_page_id(name)) { return none }
+  if sound_part(progress, puzzles) == progress { progress } else { none }
+}
 
-expect names(`{"a": {"b" :"c"}, "d":["e"]}`) == ["a", "b", "d"]
+// All that can still be read of damaged text. If damage has given an entry another page's id, that
+// page keeps the one that suits it.
+pub fn salvage(text: Str, puzzles: Puzzles) -> Progress {
+  claim has_no_false_win(result, puzzles)
+
+  var work = Map<Text, List<Row>>(), winning_initials = Map<Text, List<Letter>>()
+  for scrap in lists(text) {
+    page = Folio.read(scrap.id) else continue
+    rows = json.try_decode<List<Row>>(scrap.value) else continue
+    if not work.has(scrap.id) or set_out(rows, page.entry().puzzle) is not none {
+      work[scrap.id] = rows
+    }
+  }
+
+  for scrap in lists(text.cut_text(`"winning_initials"`).1 else text) {
+    page = Folio.read(scrap.id) else continue
+    letters = json.try_decode<List<Letter>>(scrap.value) else continue
+    if not winning_initials.has(scrap.id) or could_win(letters, page.entry().puzzle) {
+      winning_initials[scrap.id] = letters
+    }
+  }
+
+  sound_part(Progress.of(work, records_in(text), winning_initials), puzzles)
+}
+
+// If damage has left a page with two, it keeps the one that has got further.
+fn records_in(text: Str) -> Map<Text, Record> {
+  var records = Map<Text, Record>()
+  for scrap in objects(text) {
+    record = json.try_decode<Record>(scrap.value) else continue
+    if record.page != scrap.id { continue }
+    if records.get(scrap.id) is some(other) and other.extent() >= record.extent() { continue }
+    records[scrap.id] = record
+  }
+
+  records
+}
+
+// A tab that's been open since before there were records takes them for damage. Its next move sets
+// the text aside and saves one without them, so they're fetched back from there.
+pub fn with_records_restored(take progress: Progress, set_aside: Str) -> Progress {
+  if set_aside.is_empty() or not progress.records.is_empty() { return progress }
+  sound_part(Progress.of(progress.work, records_in(set_aside), progress.winning_initials), Map())
+}
+
+fn could_win(letters: [Letter], puzzle: Puzzle) -> Bool {
+  claim if result { is_a_win(letters, puzzle) }
+
+  for answer in solver.answers(puzzle) {
+    if answer.groups.size != letters.size { continue }
+    if not answer.groups.all(group => letters.has(group.letter)) { continue }
+
+    sheet = answer.played(puzzle) else continue
+    if sheet.is_won() and Letter.all.all(it => letters.has(it) == sheet.margin.letters.has(it)) {
+      return true
+    }
+  }
+
+  false
+}
+
+// Leaves out the entries that are empty, name no page, or don't fit their page.
+pub fn sound_part(progress: Progress, puzzles: Puzzles) -> Progress {
+  claim has_no_false_win(result, puzzles)
+
+  // No page loses initials that could win it, or any work that could be resumed, whatever the other
+  // entries hold.
+  claim every id, letters in progress.winning_initials {
+    if is_page_id(id) and not letters.is_empty() and may_win(letters, puzzles.get(id)) {
+      result.winning_initials.get(id) == letters
+    }
+  }
+
+  claim every id, letters in result.winning_initials {
+    progress.winning_initials.get(id) == letters
+  }
+
+  claim every id, rows in progress.work {
+    every left: Sheet {
+      is_for_page = is_page_id(id) and (not puzzles.has(id) or puzzles.get(id) == left.puzzle)
+      if is_for_page and not rows.is_empty() and describes(rows, left) {
+        result.work.get(id) == rows
+      }
+    }
+  }
+
+  // Nor does any help or result go, if it's under its own page's id.
+  claim every id, record in progress.records {
+    has_news = record.hints > 0 or record.had_gloss or record.won_on is not none
+    if is_page_id(id) and record.page == id and has_news { result.records.get(id) == record }
+  }
+
+  var work = copy progress.work, records = copy progress.records
+  var winning_initials = copy progress.winning_initials
+  work.retain(
+    (id, rows) => is_page_id(id) and not rows.is_empty() and may_fit(rows, puzzles.get(id))
+  )
+  winning_initials.retain(
+    (id, letters) => is_page_id(id) and not letters.is_empty() and may_win(letters, puzzles.get(id))
+  )
+  records.retain((id, record) => is_page_id(id) and record.page == id and not record.is_blank())
+  Progress.of(work, records, winning_initials)
+}
+
+fn is_page_id(id: Str) -> Bool { Folio.read(id) is some(page) and page.id() == id }
+
+fn may_fit(rows: [Row], puzzle: read Puzzle?) -> Bool {
+  claim every left: Sheet {
+    if (puzzle is none or puzzle == left.puzzle) and describes(rows, left) { result }
+  }
+
+  set_out(rows, puzzle else return true) is not none
+}
+
+fn may_win(letters: [Letter], puzzle: read Puzzle?) -> Bool {
+  could_win(letters, puzzle else return true)
+}

@@ -2,16 +2,17 @@
 import router
 import storage
 import ./folio { Folio, Length }
-import ./progress { Progress, Puzzles }
+import ./progress { Progress }
 import ./puzzle { Puzzle }
 import ./record { Aid }
+import ./salvage { Puzzles }
 import ./sheet { Sheet }
 import ./today
 
 const storage_key = "one-golden-initial"
 
 // The book's, and those of any other pages that this tab has opened or had to check a win on.
-var puzzles = progress.book_puzzles
+var puzzles = salvage.book_puzzles
 
 // Saves go through `saved`, which first sets aside any text that it can't read. Reads go through
 // `raw`, since `saved` holds on to an old value while the text is damaged or a save has failed.
@@ -20,7 +21,7 @@ live raw = storage.slot(storage_key, "", from_text: as_it_is)
 live set_aside = storage.slot("{storage_key}.unread", "", from_text: as_it_is)
 
 fn if_intact(text: Str, known: Puzzles) -> Progress?? {
-  some(some(try progress.read_intact(text, known)))
+  some(some(try salvage.read_intact(text, known)))
 }
 
 fn as_it_is(text: Str) -> Text? { text }
@@ -31,13 +32,15 @@ var written: Text? = none
 live intact: Progress? = match @raw.found {
   none => Progress()
   some(text) if text == @written => @saved.value
-  some(text) => progress.read_intact(text, @puzzles)
+  some(text) => salvage.read_intact(text, @puzzles)
 }
 
 pub live is_damaged = @intact is none
 
-live stored =
-  (@intact else progress.salvage(@raw.value, @puzzles)).with_records_restored(@set_aside.value)
+live stored = salvage.with_records_restored(
+  @intact else salvage.salvage(@raw.value, @puzzles),
+  @set_aside.value,
+)
 
 // The text that this tab last tried to replace. What couldn't be saved lasts only as long as that
 // does, or saving it later would erase what has been saved since.
@@ -99,7 +102,7 @@ pub fn read_again() {
 
 fn change(make_change: fn(edit Progress)) {
   read_again()
-  var next = if @is_damaged { @so_far.sound_part(@puzzles) } else { copy @so_far }
+  var next = if @is_damaged { salvage.sound_part(@so_far, @puzzles) } else { copy @so_far }
   make_change(edit next)
   if next == @so_far { return }
 
