@@ -56,7 +56,7 @@ pub fn Progress.of(
 }
 
 // Saves a sheet in place of `seen`, unless another tab has changed the page since then.
-pub fn Progress.record(edit self, page: Folio, seen: Sheet, sheet: Sheet, today: time.Date) {
+pub fn Progress.save_move(edit self, page: Folio, seen: Sheet, sheet: Sheet, today: time.Date) {
   // Work is never replaced by a tab that hasn't seen it.
   spec is_current = (old self).resume(page, seen.puzzle) == seen
   claim if not is_current { identical(self, old self) }

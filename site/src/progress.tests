@@ -20,7 +20,7 @@ test "any work comes back from JSON as it was left" (
     _ = sheet.swap(one, other) catch _ {}
   }
 
-  progress.record(page, Sheet(puzzle()), sheet, today)
+  progress.save_move(page, Sheet(puzzle()), sheet, today)
   saved = json.decode<Progress>(json.encode(progress))
   expect saved.resume(page, puzzle()) == sheet
   expect saved.resume(:bound(3), puzzle()) == Sheet(puzzle())
@@ -45,12 +45,12 @@ test "a page that has been won stays won when it's begun again" {
   var sheet = Sheet(puzzle()), progress = Progress()
   sheet.swap(0, 1)
   sheet.paint(:q, Span.at(0))
-  progress.record(page, Sheet(puzzle()), sheet, today)
+  progress.save_move(page, Sheet(puzzle()), sheet, today)
   expect progress.is_begun(page) and progress.unfinished_pages().size == 15
   begun = copy sheet
   sheet.paint(:b, Span.between(1, 4))
-  progress.record(page, begun, sheet, today)
-  progress.record(page, sheet, Sheet(puzzle()), today)
+  progress.save_move(page, begun, sheet, today)
+  progress.save_move(page, sheet, Sheet(puzzle()), today)
   expect progress.initials_of(page) == [:q, :b] and not progress.is_begun(page)
   expect progress.unfinished_pages()[..2] == [:bound(1), :bound(3)]
 }
@@ -60,12 +60,12 @@ test "a page is under way from its first move until it's won, and again if that'
   var sheet = Sheet(puzzle()), progress = Progress()
   sheet.swap(0, 1)
   sheet.paint(:q, Span.at(0))
-  progress.record(leaf, Sheet(puzzle()), sheet, today)
+  progress.save_move(leaf, Sheet(puzzle()), sheet, today)
   expect progress.pages_under_way() == [leaf]
   begun = copy sheet
   sheet.paint(:b, Span.between(1, 4))
-  progress.record(leaf, begun, sheet, today)
+  progress.save_move(leaf, begun, sheet, today)
   expect progress.pages_under_way().is_empty()
-  progress.record(leaf, sheet, begun, today)
+  progress.save_move(leaf, sheet, begun, today)
   expect progress.pages_under_way() == [leaf]
 }

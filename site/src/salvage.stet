@@ -20,7 +20,7 @@ pub type Puzzles = Map<Text, Puzzle>
 pub const book_puzzles: Puzzles = Map.of(folio.bound_pages(), it => (it.id(), it.entry().puzzle))
 
 // Whether the rules let this page be won with just these initials.
-spec fn is_a_win(letters: [Letter], puzzle: Puzzle) -> Bool {
+spec fn rules_allow_win(letters: [Letter], puzzle: Puzzle) -> Bool {
   any sheet: Sheet {
     sheet.puzzle == puzzle
       and sheet.is_won()
@@ -30,7 +30,7 @@ spec fn is_a_win(letters: [Letter], puzzle: Puzzle) -> Bool {
 
 spec fn has_no_false_win(progress: Progress, puzzles: Puzzles) -> Bool {
   every id, letters in progress.winning_initials {
-    if puzzles.get(id) is some(puzzle) { is_a_win(letters, puzzle) }
+    if puzzles.get(id) is some(puzzle) { rules_allow_win(letters, puzzle) }
   }
 }
 
@@ -62,7 +62,7 @@ pub fn salvage(text: Str, puzzles: Puzzles) -> Progress {
   for scrap in lists(text.cut_text(`"winning_initials"`).1 else text) {
     page = Folio.read(scrap.id) else continue
     letters = json.try_decode<List<Letter>>(scrap.value) else continue
-    if not winning_initials.has(scrap.id) or could_win(letters, page.entry().puzzle) {
+    if not winning_initials.has(scrap.id) or solver_finds_win(letters, page.entry().puzzle) {
       winning_initials[scrap.id] = letters
     }
   }
@@ -90,22 +90,6 @@ pub fn with_records_restored(take progress: Progress, set_aside: Str) -> Progres
   sound_part(Progress.of(progress.work, records_in(set_aside), progress.winning_initials), Map())
 }
 
-fn could_win(letters: [Letter], puzzle: Puzzle) -> Bool {
-  claim if result { is_a_win(letters, puzzle) }
-
-  for answer in solver.answers(puzzle) {
-    if answer.groups.size != letters.size { continue }
-    if not answer.groups.all(group => letters.has(group.letter)) { continue }
-
-    sheet = answer.played(puzzle) else continue
-    if sheet.is_won() and Letter.all.all(it => letters.has(it) == sheet.margin.letters.has(it)) {
-      return true
-    }
-  }
-
-  false
-}
-
 // Leaves out the entries that are empty, name no page, or don't fit their page.
 pub fn sound_part(progress: Progress, puzzles: Puzzles) -> Progress {
   claim has_no_false_win(result, puzzles)
@@ -113,7 +97,7 @@ pub fn sound_part(progress: Progress, puzzles: Puzzles) -> Progress {
   // No page loses initials that could win it, or any work that could be resumed, whatever the other
   // entries hold.
   claim every id, letters in progress.winning_initials {
-    if is_page_id(id) and not letters.is_empty() and may_win(letters, puzzles.get(id)) {
+    if is_page_id(id) and not letters.is_empty() and is_believable_win(letters, puzzles.get(id)) {
       result.winning_initials.get(id) == letters
     }
   }
@@ -140,10 +124,14 @@ pub fn sound_part(progress: Progress, puzzles: Puzzles) -> Progress {
   var work = copy progress.work, records = copy progress.records
   var winning_initials = copy progress.winning_initials
   work.retain(
-    (id, rows) => is_page_id(id) and not rows.is_empty() and may_fit(rows, puzzles.get(id))
+    (id, rows) => is_page_id(id)
+      and not rows.is_empty()
+      and is_believable_work(rows, puzzles.get(id))
   )
   winning_initials.retain(
-    (id, letters) => is_page_id(id) and not letters.is_empty() and may_win(letters, puzzles.get(id))
+    (id, letters) => is_page_id(id)
+      and not letters.is_empty()
+      and is_believable_win(letters, puzzles.get(id))
   )
   records.retain((id, record) => is_page_id(id) and record.page == id and not record.is_blank())
   Progress.of(work, records, winning_initials)
@@ -151,7 +139,8 @@ pub fn sound_part(progress: Progress, puzzles: Puzzles) -> Progress {
 
 fn is_page_id(id: Str) -> Bool { Folio.read(id) is some(page) and page.id() == id }
 
-fn may_fit(rows: [Row], puzzle: read Puzzle?) -> Bool {
+// Work and initials are taken on trust until their page's puzzle is known.
+fn is_believable_work(rows: [Row], puzzle: read Puzzle?) -> Bool {
   claim every left: Sheet {
     if (puzzle is none or puzzle == left.puzzle) and describes(rows, left) { result }
   }
@@ -159,6 +148,23 @@ fn may_fit(rows: [Row], puzzle: read Puzzle?) -> Bool {
   set_out(rows, puzzle else return true) is not none
 }
 
-fn may_win(letters: [Letter], puzzle: read Puzzle?) -> Bool {
-  could_win(letters, puzzle else return true)
+fn is_believable_win(letters: [Letter], puzzle: read Puzzle?) -> Bool {
+  solver_finds_win(letters, puzzle else return true)
+}
+
+// The check that stands in for `rules_allow_win`. That it misses no win is only tested.
+fn solver_finds_win(letters: [Letter], puzzle: Puzzle) -> Bool {
+  claim if result { rules_allow_win(letters, puzzle) }
+
+  for answer in solver.answers(puzzle) {
+    if answer.groups.size != letters.size { continue }
+    if not answer.groups.all(group => letters.has(group.letter)) { continue }
+
+    sheet = answer.played(puzzle) else continue
+    if sheet.is_won() and Letter.all.all(it => letters.has(it) == sheet.margin.letters.has(it)) {
+      return true
+    }
+  }
+
+  false
 }

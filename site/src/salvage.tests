@@ -118,8 +118,8 @@ test "a result that has lost its date isn't fixed afresh by another win" {
   expect read_intact(text, book_puzzles) is none
   var found = salvage(text, book_puzzles)
   won = found.resume(:bound(4), Folio.bound(4).entry().puzzle)
-  found.record(:bound(4), won, Sheet(won.puzzle), today)
-  found.record(:bound(4), Sheet(won.puzzle), won, today)
+  found.save_move(:bound(4), won, Sheet(won.puzzle), today)
+  found.save_move(:bound(4), Sheet(won.puzzle), won, today)
   expect won.is_won() and found.has_won(:bound(4)) and found.result_of(:bound(4)) is none
 }
 

@@ -87,7 +87,7 @@ fn check_wins() {
 }
 
 pub fn keep(page: Folio, seen: Sheet, sheet: Sheet) {
-  change(it => it.record(page, seen, sheet, today.read()))
+  change(it => it.save_move(page, seen, sheet, today.read()))
 }
 
 pub fn count_help(page: Folio, aid: Aid) { change(it => it.count_help(page, aid)) }

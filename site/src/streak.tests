@@ -13,8 +13,8 @@ fn win_on(edit progress: Progress, date: time.Date, today: time.Date) {
   fresh = Sheet(Puzzle.read("RAIN", 1))
   var won = copy fresh
   won.paint(:b, Span.at(0))
-  progress.record(:daily(date), fresh, won, today)
-  progress.record(:daily(date), won, fresh, today)
+  progress.save_move(:daily(date), fresh, won, today)
+  progress.save_move(:daily(date), won, fresh, today)
 }
 
 type Day = Int where -3 <= it <= 5

@@ -10,7 +10,7 @@ import ./seal { Seal }
 pub view Contents(on.close) {
   var today = locale.local_date(Clock.now())
   live finished = folio.book_size - shelf.so_far.unfinished_pages().size
-  live set_aside = shelf.so_far.pages_under_way().filter(page => match page {
+  live half_done = shelf.so_far.pages_under_way().filter(page => match page {
     :bound(_) => false
     :daily(date) => date != @today
     :loose(_, _) => true
@@ -50,10 +50,10 @@ pub view Contents(on.close) {
         }
       </div>
     </div>
-    if not @set_aside.is_empty() {
+    if not @half_done.is_empty() {
       <h3>"Set aside"</h3>
       <div class="pages">
-        for index, page in @set_aside key index {
+        for index, page in @half_done key index {
           <PageLink page={page} title={page.caption()} on.follow={on.close()}/>
         }
       </div>
