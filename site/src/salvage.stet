@@ -1,4 +1,5 @@
 // Reads saved text, finds any damage in it, and keeps all that's sound.
+import format
 import json
 import ./folio { Folio }
 import ./letters { Letter }
@@ -9,9 +10,19 @@ import ./scraps { lists, names, objects }
 import ./sheet { Sheet }
 import ./solver
 
-const field_names: List<Text> = [
-  "ending", "letter", "page", "hints", "had_gloss", "won_on", "work", "records", "winning_initials",
-]
+// These are found from the types as the page is built, so a new field can't be left out.
+const field_names = field_names_in(format.layout<Progress, json.Format>.shape())
+
+fn field_names_in(shape: format.Shape) -> List<Text> {
+  match shape {
+    :record(fields) => fields.flat_map(field => field_names_in(field.shape) + [copy field.name])
+    :list(inner) | :optional(inner) | :checked(inner, _) | :map(_, inner, _) =>
+      field_names_in(inner)
+    :bool | :int | :within(_, _) | :text | :parsed(_) => []
+    :cases(choices, _) if choices.all(choice => choice.values.is_empty()) => []
+    else => panic("saved text has a new kind of value, whose names have to be found here")
+  }
+}
 
 // Some pages' puzzles, by id. Composing a page takes a moment, so the work and initials of any
 // other page are trusted to fit it.
