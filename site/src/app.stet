@@ -6,6 +6,7 @@ import ./folio { Folio }
 import ./game { Game }
 import ./keys
 import ./letters { Letter }
+import ./navigation
 import ./shelf
 import ./views/calendar { Calendar }
 import ./views/colophon { Colophon }
@@ -28,7 +29,7 @@ var open_dialog: Dialog? = none
 
 view Page() {
   <Paints/>
-  <Scriptorium key={shelf.open_folio.id()} open={shelf.open_folio}/>
+  <Scriptorium key={navigation.open_folio.id()} open={navigation.open_folio}/>
   match @open_dialog {
     some(:contents) => <Contents on.close={@open_dialog = none}/>
     some(:calendar) => <Calendar on.close={@open_dialog = none}/>
@@ -48,9 +49,9 @@ view Scriptorium(open: Folio) {
   var listener = shortcuts.Listener()
 
   task settle_address {
-    run while not shelf.is_page_named
+    run while not navigation.is_page_named
 
-    @is_stand_in = shelf.name_open_page()
+    @is_stand_in = navigation.name_open_page()
   }
 
   task check_saved_work { shelf.check_against(open, @entry.puzzle) }

@@ -6,8 +6,8 @@ import ./helpers {
   caption, enter_line, enter_margin, has_seal, initials, is_gilded, open_page, open_with, paint,
   saved_key, saved_text, solve, store, streak_shown, unread_key, unread_text, verdict, win_by_hints,
 }
-import ./scraps
 import ./samples { Kept, intact_text, kept_pages, old_wins, record_entries, text_with_records }
+import ./scraps
 import ./solver
 
 with test_tabs

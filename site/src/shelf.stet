@@ -1,7 +1,6 @@
-// Which page is open, and what's kept of the others.
-import router
+// Keeps the player's progress in the browser.
 import storage
-import ./folio { Folio, Length }
+import ./folio { Folio }
 import ./progress { Progress }
 import ./puzzle { Puzzle }
 import ./record { Aid }
@@ -54,19 +53,6 @@ live unsaved: Progress? = if @saved.has_failed and @raw.value == @replaced {
 
 pub live so_far = @unsaved else @stored
 
-live named = Folio.read(router.query("page") else "")
-
-pub live open_folio = @named else (@so_far.unfinished_pages().first() else Folio.bound(1))
-pub live is_page_named = @named is not none
-
-// Gives the open page its own address, with no new step for Back, and says whether the old one was
-// broken and not just bare. This also keeps the page from turning by itself when it's won.
-pub fn name_open_page() -> Bool {
-  was_broken = router.query("page") is not none
-  router.replace("?page={@open_folio.id()}")
-  was_broken
-}
-
 // From now on, saved work or initials that don't fit this page count as damage.
 pub fn check_against(page: Folio, puzzle: Puzzle) {
   @puzzles[page.id()] = puzzle
@@ -117,7 +103,3 @@ fn save(take newest: Progress) {
   @raw.read_again()
   @written = if @saved.has_failed { none } else { @raw.value }
 }
-
-pub fn turn_to(page: Folio) { router.push("?page={page.id()}") }
-
-pub fn draw_loose_leaf(length: Length) { turn_to(:loose(length, u32(Random.below(1_000_000)))) }

@@ -1,6 +1,7 @@
 import random
 import test_tabs { css, open_tab, wait }
 import time
+import ./folio { Length }
 import ./helpers {
   caption, endings, enter_margin, initials, is_gilded, open_page, open_with, paint, saved_text,
   store, swap,
@@ -16,23 +17,6 @@ test "work on a page is still there after a reload" {
   tab.reload()
   expect endings(tab) == "UILL UILT UEST RAGON REAM AWN" and is_gilded(tab, "Q")
   expect tab.is_visible("1 leaf of gold left")
-}
-
-test "the site opens at the first unfinished page, and stays there when that's won" {
-  tab = open_tab("/")
-  tab.click("B")
-  expect caption(tab) == "Page 1 of 15"
-  tab.reload()
-  expect caption(tab) == "Page 1 of 15"
-  tab.visit("/")
-  expect caption(tab) == "Page 2 of 15"
-}
-
-test "damaged storage and an unknown page both lead to the first page" {
-  tab = open_page("nonsense")
-  store(tab, "[1, 2")
-  tab.reload()
-  expect endings(tab) == "RAIN LOW RAVE"
 }
 
 test "winning offers the next page, and the contents show what has been done" {
@@ -53,24 +37,6 @@ test "winning offers the next page, and the contents show what has been done" {
   expect tab.count(css("dialog")) == 0 and endings(tab) == "OTION IME ALLOW ERVE OOSE OAST URSE"
   tab.back()
   expect endings(tab) == "IELD EATHER RIDGE ROOM LADE LAME"
-}
-
-test "a loose leaf's address gives a friend the same page" {
-  tab = open_tab("/")
-  tab.click("Contents")
-  tab.click("Short")
-  expect tab.count(css(".ending")) == 8 and tab.is_visible("3 leaves of gold left")
-  expect endings(open_tab(tab.address(), browser: "friend")) == endings(tab)
-}
-
-test "the page of the day is today's" {
-  tab = test_tabs.open_blank_tab()
-  tab.set_time_zone("UTC")
-  tab.visit("/")
-  tab.click("Contents")
-  tab.click("The Page of the Day")
-  expect caption(tab) == "{time.date(Clock.now())}"
-  expect tab.count(css(".ending")) == 11
 }
 
 test "the book only says that it has ended once every page is won" {

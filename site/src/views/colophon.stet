@@ -2,6 +2,7 @@ import browser
 import icons { Icon }
 import ../copier { Copier }
 import ../folio { Folio, Length }
+import ../navigation
 import ../sharing
 import ../sheet { Sheet }
 import ../shelf
@@ -56,11 +57,11 @@ pub view Colophon(open: Folio, sheet: Sheet, on.calendar, on.copy: Bool) {
     }
     <div class="offers">
       if @next is some(page) {
-        <button class="onward" autofocus on.click={shelf.turn_to(page)}>
+        <button class="onward" autofocus on.click={navigation.turn_to(page)}>
           "Turn the page"<Icon name={icons.arrow_right}/>
         </button>
       } else {
-        <button class="onward" autofocus on.click={shelf.draw_loose_leaf(@length)}>
+        <button class="onward" autofocus on.click={navigation.draw_loose_leaf(@length)}>
           "Take a loose leaf"<Icon name={icons.arrow_right}/>
         </button>
       }

@@ -3,6 +3,7 @@ import locale
 import widgets/dialog
 import ../book
 import ../folio { Folio, Length }
+import ../navigation
 import ../shelf
 import ./initials { Tile }
 import ./seal { Seal }
@@ -41,7 +42,7 @@ pub view Contents(on.close) {
           <button
             class="small"
             on.click={
-              shelf.draw_loose_leaf(length)
+              navigation.draw_loose_leaf(length)
               on.close()
             }
           >
@@ -67,7 +68,7 @@ view PageLink(page: Folio, title: Str, on.follow) {
 
   <a
     href="?page={page.id()}"
-    aria-current={if page == shelf.open_folio { "page" }}
+    aria-current={if page == navigation.open_folio { "page" }}
     on.click={on.follow()}
   >
     <span class="title">{title}</span>

@@ -1,8 +1,7 @@
-// Which page an address opens, and what the address then says.
 import random
 import test_tabs { BrowserTab, css, open_tab }
-import ./folio { Folio }
-import ./helpers { caption, enter_line, is_gilded, open_page, solve, win_by_hints }
+import time
+import ./helpers { caption, endings, enter_line, is_gilded, open_page, solve, store, win_by_hints }
 
 with test_tabs
 
@@ -69,6 +68,41 @@ test "the bare address becomes the page's own, so Back and a friend both get tha
   tab.visit("/")
   expect caption(tab) == "Page 2 of 15" and tab.address() == "/?page=2"
   expect caption(open_tab(tab.address(), browser: "friend")) == "Page 2 of 15"
+}
+
+test "the site opens at the first unfinished page, and stays there when that's won" {
+  tab = open_tab("/")
+  tab.click("B")
+  expect caption(tab) == "Page 1 of 15"
+  tab.reload()
+  expect caption(tab) == "Page 1 of 15"
+  tab.visit("/")
+  expect caption(tab) == "Page 2 of 15"
+}
+
+test "damaged storage and an unknown page both lead to the first page" {
+  tab = open_page("nonsense")
+  store(tab, "[1, 2")
+  tab.reload()
+  expect endings(tab) == "RAIN LOW RAVE"
+}
+
+test "a loose leaf's address gives a friend the same page" {
+  tab = open_tab("/")
+  tab.click("Contents")
+  tab.click("Short")
+  expect tab.count(css(".ending")) == 8 and tab.is_visible("3 leaves of gold left")
+  expect endings(open_tab(tab.address(), browser: "friend")) == endings(tab)
+}
+
+test "the page of the day is today's" {
+  tab = test_tabs.open_blank_tab()
+  tab.set_time_zone("UTC")
+  tab.visit("/")
+  tab.click("Contents")
+  tab.click("The Page of the Day")
+  expect caption(tab) == "{time.date(Clock.now())}"
+  expect tab.count(css(".ending")) == 11
 }
 
 test "however a page was reached, its address gives it to a friend, and Back goes one page" {
