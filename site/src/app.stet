@@ -65,7 +65,7 @@ view Scriptorium(open: Folio) {
 
   fn fall_in_step() {
     if @game.sheet != @seen {
-      shelf.keep(open, @seen, @game.sheet)
+      shelf.save_move(open, @seen, @game.sheet)
       @is_stand_in = false
     }
 

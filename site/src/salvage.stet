@@ -45,6 +45,17 @@ spec fn has_no_false_win(progress: Progress, puzzles: Puzzles) -> Bool {
   }
 }
 
+pub data Reading { progress: Progress, is_damaged: Bool }
+
+// `saved` is none until something has been saved. `set_aside` is the first damaged text that a save
+// replaced, or is empty.
+pub fn read(saved: Text?, set_aside: Str, puzzles: Puzzles) -> Reading {
+  intact = if saved is some(text) { read_intact(text, puzzles) } else { some(Progress()) }
+  is_damaged = intact is none
+  found = intact else salvage(saved else "", puzzles)
+  Reading { progress: with_records_restored(found, set_aside), is_damaged }
+}
+
 // Reads saved text, or gives none if any of it is damaged.
 pub fn read_intact(text: Str, puzzles: Puzzles) -> Progress? {
   claim if result is some(intact) { has_no_false_win(intact, puzzles) }
@@ -58,7 +69,7 @@ pub fn read_intact(text: Str, puzzles: Puzzles) -> Progress? {
 
 // All that can still be read of damaged text. If damage has given an entry another page's id, that
 // page keeps the one that suits it.
-pub fn salvage(text: Str, puzzles: Puzzles) -> Progress {
+fn salvage(text: Str, puzzles: Puzzles) -> Progress {
   claim has_no_false_win(result, puzzles)
 
   var work = Map<Text, List<Row>>(), winning_initials = Map<Text, List<Letter>>()
@@ -96,7 +107,7 @@ fn records_in(text: Str) -> Map<Text, Record> {
 
 // A tab that's been open since before there were records takes them for damage. Its next move sets
 // the text aside and saves one without them, so they're fetched back from there.
-pub fn with_records_restored(take progress: Progress, set_aside: Str) -> Progress {
+fn with_records_restored(take progress: Progress, set_aside: Str) -> Progress {
   if set_aside.is_empty() or not progress.records.is_empty() { return progress }
   sound_part(Progress.of(progress.work, records_in(set_aside), progress.winning_initials), Map())
 }
