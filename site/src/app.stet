@@ -84,7 +84,7 @@ view Scriptorium(open: Folio) {
     }
 
     command.perform(edit @game)
-    if command == :hint and @game.notice is some(:hint(hint)) {
+    if command == :hint and @game.hinted is some(hint) {
       scrolling.bring_into_view(hint.span(), @game.sheet.lines.size)
     }
   }
@@ -118,7 +118,11 @@ view Scriptorium(open: Folio) {
     <Parchment game={edit @game} title={@entry.title} shows_gloss={@shows_gloss}/>
     <div class="desk">
       <Gold sheet={@game.sheet}/>
-      <p class="status-line" class.notice={@game.notice is not none} role="status">
+      <p
+        class="status-line"
+        class.notice={@game.notice is not none or @game.hinted is not none}
+        role="status"
+      >
         {if @is_copied { "Copied." } else { wording.status(@game) }}
       </p>
       if @game.sheet.is_won() {

@@ -8,22 +8,21 @@ import ./span { Span }
 
 pub type Selection = nothing | line(Size) | margin(Span)
 
-// Something to tell the player about their last gesture.
-pub type Notice = refused(Refusal) | nowhere_to_paint | hint(Hint) | sorted
+// Something to tell the player about their last gesture. It takes the place of any hint's words.
+pub type Notice = refused(Refusal) | nowhere_to_paint | sorted
 
 pub type Game {
   pub readonly sheet: Sheet,
   pub readonly selection: Selection = :nothing,
   pub readonly notice: Notice? = none,
   // The hint that made the selection. Like the selection, it outlasts a refusal's notice.
-  hinted: Hint? = none,
+  pub readonly hinted: Hint? = none,
   // If the latest move followed a hint, how many rows from the top that hint has the initials of.
   pub readonly vouched_rows: Size = 0,
   history: undo.History<Sheet> = undo.History<Sheet>.new(),
 }
   claim if @selection is :line(row) { row < @sheet.lines.size }
   // The rows that a hint names for a letter are the ones that are marked for it.
-  claim if @notice is some(:hint(hint)) { @hinted == hint }
   claim if @hinted is some(:place(initial)) { @selection == :margin(initial.span) }
   // A refusal changes only the notice, so a hint lasts through any number of them.
   claim every pub method {
@@ -64,16 +63,11 @@ pub type Game {
     @selection == :nothing and @notice is none and @hinted is none
   }
 
-// Whether there's no message, but for the words of a hint that still lasts.
-spec fn has_no_news(game: Game) -> Bool {
-  if game.hinted is some(hint) { game.notice == :hint(hint) } else { game.notice is none }
-}
-
 // What asking for these initials has to lead to. The player gets them if they're legal, and is told
 // why not if they aren't.
 spec fn is_outcome(before: Sheet, letter: Letter, wanted: [Letter?], after: Game) -> Bool {
   if is_legal(wanted, before.puzzle.allowance) {
-    after.sheet.margin.letters == wanted and has_no_news(after)
+    after.sheet.margin.letters == wanted and after.notice is none
   } else {
     after.notice is some(:refused(why)) and is_true_of(why, letter, wanted, before.puzzle.allowance)
   }
@@ -88,7 +82,7 @@ spec fn is_swap_outcome(before: Sheet, one: Size, other: Size, after: Game) -> B
       and ((first.is_inked and ending == first.ending)
         or (second.is_inked and ending == second.ending))
   } else {
-    after.sheet.lines[one] == second and after.sheet.lines[other] == first and has_no_news(after)
+    after.sheet.lines[one] == second and after.sheet.lines[other] == first and after.notice is none
   }
 }
 
@@ -112,7 +106,7 @@ pub fn Game.select(edit self, selection: Selection) {
     hinted: @hinted,
   })
 
-  claim has_no_news(self) and (@hinted is none or @selection == old @selection)
+  claim @notice is none and (@hinted is none or @selection == old @selection)
 
   if @sheet.is_won() { return }
 
@@ -123,7 +117,7 @@ pub fn Game.select(edit self, selection: Selection) {
 
   if marked != @selection { @hinted = none }
   @selection = marked
-  @notice = if @hinted is some(hint) { :hint(hint) } else { none }
+  @notice = none
 }
 
 // The first tap picks a line up, and the second says where it goes.
@@ -344,7 +338,10 @@ pub fn Game.choose(edit self, letter: Letter) {
   @make_move(:margin(span), sheet => sheet.paint(letter, span))
 
   // The letter may have joined an initial that was already there. A hint that lasts keeps its mark.
-  if @notice is none and @selection is :margin(_) and @sheet.margin.span_of(letter) is some(whole) {
+  if @notice is none
+      and @hinted is none
+      and @selection is :margin(_)
+      and @sheet.margin.span_of(letter) is some(whole) {
     @selection = :margin(whole)
   }
 }
@@ -411,7 +408,7 @@ pub fn Game.is_hint_new(self) -> Bool { @hinted is none and not @sheet.is_won() 
 // A hint selects what it's about, and leaves the move to the player.
 pub fn Game.ask_for_hint(edit self) {
   claim identical(@sheet, old @sheet)
-  claim @sheet.is_won() or @notice is some(:hint(_))
+  claim @sheet.is_won() or (@hinted is not none and @notice is none)
   claim not @is_hint_new()
 
   if @sheet.is_won() { return }
@@ -423,7 +420,7 @@ pub fn Game.ask_for_hint(edit self) {
   }
 
   @hinted = hint
-  @notice = :hint(hint)
+  @notice = none
 }
 
 pub fn Game.start_over(edit self) {
@@ -479,7 +476,7 @@ fn Game.make_move(edit self, selection: Selection, move: fn(edit Sheet) fails Re
 }
 
 fn Game.move_to(edit self, take sheet: Sheet, selection: Selection) {
-  claim @sheet == old sheet and has_no_news(self)
+  claim @sheet == old sheet and @notice is none
   claim if @sheet == old @sheet {
     identical(@history, old @history)
   } else {

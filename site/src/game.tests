@@ -18,7 +18,7 @@ test "two taps swap two lines, and a tap on ink between them is turned down" {
   expect game.notice == :refused(:inked("LOW")) and game.selection == :line(0)
   game.tap_line(1)
   expect game.sheet.lines[0].ending == "UILL" and game.sheet.lines[1].ending == "RAIN"
-  expect game.notice is none and game.selection == :nothing
+  expect game.notice is none and game.hinted is none and game.selection == :nothing
 }
 
 test "tapping a line twice puts it down, and leaves nothing to undo" {
@@ -119,7 +119,8 @@ fn hinted_game() -> Game {
   game.paint(:n, 3, 3)
   game.paint(:t, 5, 5)
   game.ask_for_hint()
-  expect game.notice == :hint(:place(Initial { letter: :t, span: Span.between(0, 2) }))
+  expect game.hinted == :place(Initial { letter: :t, span: Span.between(0, 2) })
+    and game.notice is none
   game
 }
 
@@ -208,9 +209,9 @@ fn Game.perform(edit self, gesture: Gesture) {
     :choose(index) => @choose(Letter.all[Int(index) % 26])
     :follow_hint => {
       @ask_for_hint()
-      match copy @notice {
-        some(:hint(:place(initial))) => @choose(initial.letter)
-        some(:hint(:swap(_, other))) => @tap_line(other)
+      match copy @hinted {
+        some(:place(initial)) => @choose(initial.letter)
+        some(:swap(_, other)) => @tap_line(other)
         else => @scrape()
       }
     }
@@ -292,7 +293,7 @@ test "the advice is shorter just where a hint was followed, and only until the n
       }
     }
 
-    if game.notice is not some(:hint(_) | :refused(_)) { asked = none }
+    if game.hinted is none and game.notice is not some(:refused(_)) { asked = none }
 
     // A new Game knows nothing of hints, so its advice can give nothing away.
     usual = advice(Game(game.sheet))
@@ -327,7 +328,7 @@ test "a hint can be followed by a drag, and a swap from either end" {
   game.paint(:q, 0, 2)
   game.paint(:d, 3, 5)
   game.ask_for_hint()
-  expect game.notice == :hint(:swap(0, 3))
+  expect game.hinted == :swap(0, 3) and game.notice is none
   game.swap(3, 0)
   expect advice(game) == "QAWN isn't in the word list. Swap that line."
 }
@@ -338,7 +339,7 @@ test "a sort that happens to make a hinted swap vouches for nothing" {
   game.paint(:q, 1, 2)
   game.paint(:d, 3, 3)
   game.ask_for_hint()
-  expect game.notice == :hint(:swap(0, 1))
+  expect game.hinted == :swap(0, 1) and game.notice is none
   game.sort()
   expect game.sheet.lines[0].ending == "ASTLE" and game.is_hint_new()
   expect advice(game) == "QRAGON isn't in the word list. Swap that line, or change its initial."

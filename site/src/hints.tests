@@ -9,8 +9,8 @@ import ./span { Span }
 fn follow(edit game: Game) {
   before = game.sheet
   game.ask_for_hint()
-  expect game.sheet == before
-  some(:hint(hint)) = game.notice else panic("a page that isn't won has a hint")
+  expect game.sheet == before and game.notice is none
+  hint = game.hinted else panic("a page that isn't won has a hint")
 
   var lines = copy before.lines, letters = copy before.margin.letters
   match hint {
@@ -29,7 +29,7 @@ fn follow(edit game: Game) {
     }
   }
 
-  expect game.notice is none
+  expect game.notice is none and game.hinted is none
   expect game.sheet.lines == lines and game.sheet.margin.letters == letters
 
   var undone = copy game

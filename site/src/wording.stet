@@ -7,7 +7,8 @@ import ./span { Span }
 import ./streak { Streak }
 
 pub fn status(game: Game) -> Text {
-  if game.notice is some(notice) { return explain(notice, game.sheet) }
+  if game.notice is some(notice) { return explain(notice) }
+  if game.hinted is some(hint) { return advise(hint, game.sheet) }
 
   match game.selection {
     :line(row) => "Choose the line that {game.sheet.lines[row].ending} should change places with."
@@ -24,9 +25,8 @@ fn invite(span: Span) -> Text {
   }
 }
 
-fn explain(notice: Notice, sheet: Sheet) -> Text {
+fn explain(notice: Notice) -> Text {
   match notice {
-    :hint(hint) => advise(hint, sheet)
     :sorted => "Sorted from A to Z."
     :nowhere_to_paint => "First mark the margin, beside the lines that the letter is for."
     :refused(:inked(ending)) => "{ending} is already inked, so it can't move."
