@@ -1,4 +1,6 @@
 // What each of the player's gestures means. The sheet has the last word on whether it's allowed.
+// `make_move` decides what a move leaves behind, and `settle` when a hint ends. Both are at the
+// end.
 import extra/undo
 import ./hints { Hint }
 import ./letters { Letter }
@@ -94,8 +96,6 @@ pub fn Game.new(sheet: Sheet) -> Game {
   game
 }
 
-// If there's only one leaf, its initial has to stand beside every line, so they're all marked
-// whenever nothing else is.
 pub fn Game.select(edit self, selection: Selection) {
   require if selection is :line(row) { row < @sheet.lines.size }
   claim if selection != :nothing and not @sheet.is_won() { @selection == selection }
@@ -108,16 +108,7 @@ pub fn Game.select(edit self, selection: Selection) {
 
   claim @notice is none and (@hinted is none or @selection == old @selection)
 
-  if @sheet.is_won() { return }
-
-  var marked = selection
-  if selection == :nothing and @sheet.puzzle.allowance == 1 {
-    marked = :margin(Span.between(0, @sheet.lines.size - 1))
-  }
-
-  if marked != @selection { @hinted = none }
-  @selection = marked
-  @notice = none
+  @settle(@sheet, selection)
 }
 
 // The first tap picks a line up, and the second says where it goes.
@@ -165,7 +156,7 @@ pub fn Game.swap(edit self, one: Size, other: Size) {
     @vouched_rows == @sheet.lines.size
   }
 
-  @make_move(:nothing, sheet => sheet.swap(one, other))
+  @make_move(:swap(one, other))
 }
 
 pub fn Game.sort(edit self) {
@@ -195,14 +186,7 @@ pub fn Game.sort(edit self) {
       and (@selection == :nothing or before.puzzle.allowance == 1)
   }
 
-  if @sheet.is_won() { return }
-
-  @make_move(:nothing, sheet => sheet.sort())
-  if @notice is some(:refused(_)) { return }
-
-  // A sort that happens to make a hinted swap hasn't followed the hint.
-  @vouched_rows = 0
-  if not @sheet.is_won() { @notice = :sorted }
+  @make_move(:sort)
 }
 
 // A tap selects an initial or marks a bare row, and a second tap marks the bare rows in between.
@@ -281,7 +265,7 @@ pub fn Game.sweep(edit self, from: Size, to: Size) {
 
   span = @swept(from, to)
   letter = @sheet.margin.letters[from] else return @select(:margin(span))
-  @make_move(:margin(span), sheet => sheet.resize(letter, span))
+  @make_move(:resize(letter, span))
 }
 
 pub fn Game.choose(edit self, letter: Letter) {
@@ -320,10 +304,6 @@ pub fn Game.choose(edit self, letter: Letter) {
 
   span = match @selection {
     :margin(marked) => marked
-
-    // This changes no initial, so the line stays picked up for its hinted swap.
-    :line(row) if @hinted is not none and @sheet.margin.letters[row] == letter =>
-      return @select(:line(row))
     :line(row) => Span.at(row)
     :nothing => {
       @notice = :nowhere_to_paint
@@ -331,19 +311,8 @@ pub fn Game.choose(edit self, letter: Letter) {
     }
   }
 
-  if @hinted is some(:place(initial)) and initial.letter == letter {
-    return @make_move(:margin(span), sheet => sheet.resize(letter, span))
-  }
-
-  @make_move(:margin(span), sheet => sheet.paint(letter, span))
-
-  // The letter may have joined an initial that was already there. A hint that lasts keeps its mark.
-  if @notice is none
-      and @hinted is none
-      and @selection is :margin(_)
-      and @sheet.margin.span_of(letter) is some(whole) {
-    @selection = :margin(whole)
-  }
+  is_hinted = @hinted is some(:place(initial)) and initial.letter == letter
+  @make_move(if is_hinted { :resize(letter, span) } else { :paint(letter, span) })
 }
 
 pub fn Game.selected_initials(self) -> List<Initial> {
@@ -388,18 +357,7 @@ pub fn Game.scrape(edit self) {
     }
   }
 
-  if initials.is_empty() { return }
-
-  @make_move(:nothing, sheet => {
-    for done, initial in initials {
-      invariant every row, it in letters {
-        is_gone = it is some(letter) and any gone in initials[..done] { gone.letter == letter }
-        sheet.margin.letters[row] == if is_gone { none } else { it }
-      }
-
-      sheet.scrape(initial.letter)
-    }
-  })
+  if not initials.is_empty() { @make_move(:scrape(initials)) }
 }
 
 // Whether asking for a hint now would give a new one, and not repeat one that still lasts.
@@ -414,20 +372,20 @@ pub fn Game.ask_for_hint(edit self) {
   if @sheet.is_won() { return }
 
   hint = hints.next_hint(@sheet) else panic("a page that can be won has a hint until it is")
-  @selection = match hint {
+  marked: Selection = match hint {
     :dead_end(initial) | :clash(initial) | :place(initial) => :margin(initial.span)
     :swap(row, _) => :line(row)
   }
 
+  @select(marked)
   @hinted = hint
-  @notice = none
 }
 
 pub fn Game.start_over(edit self) {
   claim @sheet.lines == @sheet.puzzle.lines
   claim every letter in @sheet.margin.letters { letter is none }
 
-  @move_to(Sheet(@sheet.puzzle), :nothing)
+  @make_move(:start_over)
 }
 
 pub fn Game.is_untouched(self) -> Bool { @sheet == Sheet(@sheet.puzzle) }
@@ -451,49 +409,95 @@ pub fn Game.undo(edit self) {
 
   if not @can_undo() { return }
 
-  before = copy @sheet
-  @unmark()
-  @vouched_rows = 0
-  @history.undo(edit @sheet)
+  var sheet = copy @sheet
+  @history.undo(edit sheet)
 
   // A history keeps its steps private, so no claim can say that they're all moves on this page.
-  if @sheet.puzzle != before.puzzle { panic("Undo brought back another page") }
-  if @sheet == before { panic("Undo took back no move") }
-  @select(:nothing)
+  if sheet.puzzle != @sheet.puzzle { panic("Undo brought back another page") }
+  if sheet == @sheet { panic("Undo took back no move") }
+
+  @vouched_rows = 0
+  @settle(sheet, :nothing)
 }
 
-// A move that's refused keeps the selection, so that the player can try something else there.
-fn Game.make_move(edit self, selection: Selection, move: fn(edit Sheet) fails Refusal) {
-  if @sheet.is_won() { return }
+// What a gesture can ask of the sheet.
+type Move =
+  | swap(Size, Size)
+  | sort
+  | paint(Letter, Span)
+  | resize(Letter, Span)
+  | scrape(List<Initial>)
+  | start_over
 
+fn Move.play(self, edit sheet: Sheet) {
+  match self {
+    :swap(one, other) => sheet.swap(one, other)
+    :sort => sheet.sort()
+    :paint(letter, span) => sheet.paint(letter, span)
+    :resize(letter, span) => sheet.resize(letter, span)
+    :scrape(initials) => scrape_all(edit sheet, initials)
+    :start_over => sheet = Sheet(sheet.puzzle)
+  }
+}
+
+fn scrape_all(edit sheet: Sheet, initials: [Initial]) {
+  spec letters = sheet.margin.letters
+  for done, initial in initials {
+    invariant every row, it in letters {
+      is_gone = it is some(letter) and any gone in initials[..done] { gone.letter == letter }
+      sheet.margin.letters[row] == if is_gone { none } else { it }
+    }
+
+    sheet.scrape(initial.letter)
+  }
+}
+
+// Makes a move, and decides all that it leaves behind.
+fn Game.make_move(edit self, move: Move) {
+  if @sheet.is_won() and move is not :start_over { return }
+
+  // A move that's refused keeps the selection, so that the player can try something else there.
   var sheet = @sheet
-  move(edit sheet) catch refusal {
+  move.play(edit sheet) catch refusal {
     @notice = :refused(refusal)
     return
   }
 
-  @move_to(sheet, selection)
-}
+  selection: Selection = match move {
+    // Choosing the letter that's already there leaves a hint its mark.
+    :paint(_, _) if sheet == @sheet and @hinted is not none => @selection
 
-fn Game.move_to(edit self, take sheet: Sheet, selection: Selection) {
-  claim @sheet == old sheet and @notice is none
-  claim if @sheet == old @sheet {
-    identical(@history, old @history)
-  } else {
-    @previous_sheet() == old @sheet
+    // The letter may have joined an initial that was already there.
+    :paint(letter, _) | :resize(letter, _) =>
+      :margin(sheet.margin.span_of(letter) else panic("the letter was just put there"))
+    else => :nothing
   }
 
   if sheet != @sheet {
-    @vouched_rows = @hinted?.rows_vouched_for(@sheet, sheet) else 0
-    @unmark()
-    @history.record(replace(edit @sheet, sheet))
+    // A sort that happens to make a hinted swap hasn't followed the hint.
+    @vouched_rows = if move is :sort { 0 } else { @hinted?.rows_vouched_for(@sheet, sheet) else 0 }
+    @history.record(@sheet)
   }
 
-  @select(selection)
+  @settle(sheet, selection, notice: if move is :sort { :sorted } else { none })
 }
 
-fn Game.unmark(edit self) {
-  @selection = :nothing
-  @notice = none
-  @hinted = none
+// Nothing else changes the sheet or the selection, or ends a hint.
+fn Game.settle(edit self, take sheet: Sheet, selection: Selection, notice: Notice? = none) {
+  proved require if selection is :line(row) { row < sheet.lines.size }
+
+  is_won = sheet.is_won()
+  marked: Selection = match selection {
+    _ if is_won => :nothing
+
+    // If there's only one leaf, its initial has to stand beside every line, so they're all marked
+    // whenever nothing else is.
+    :nothing if sheet.puzzle.allowance == 1 => :margin(Span.between(0, sheet.lines.size - 1))
+    else => selection
+  }
+
+  if sheet != @sheet or marked != @selection { @hinted = none }
+  @sheet = sheet
+  @selection = marked
+  @notice = if is_won { none } else { notice }
 }
