@@ -130,11 +130,6 @@ pub fn Margin.painted(self, letter: Letter, span: Span) -> Margin {
   spec wanted = with_letter(@letters, letter, span)
   claim if fails repeated { not is_unbroken(wanted, repeated.letter) }
   claim if succeeds { result.letters == wanted }
-  claim if succeeds {
-    result.letters.size == @letters.size and every row in 0..@letters.size {
-      result.letters[row] == if span.has(row) { some(letter) } else { @letters[row] }
-    }
-  }
 
   var letters = copy @letters
   for row in span.top..=span.bottom { letters[row] = letter }

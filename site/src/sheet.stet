@@ -159,12 +159,6 @@ pub fn Sheet.paint(edit self, letter: Letter, span: Span) {
   claim succeeds == is_legal(wanted, @puzzle.allowance)
   claim if fails { identical(self, old self) } else { @margin.letters == wanted }
   claim if fails refusal { is_true_of(refusal, letter, wanted, @puzzle.allowance) }
-
-  claim if succeeds {
-    every row in span.top..=span.bottom { @margin.letters[row] == letter }
-  }
-
-  claim every row, it in old @margin.letters { span.has(row) or @margin.letters[row] == it }
   claim identical(self, Sheet { ..old self, margin: @margin })
 
   @margin = paid_for(@margin, letter, span, @puzzle.allowance)
@@ -177,20 +171,11 @@ pub fn Sheet.resize(edit self, letter: Letter, span: Span) {
   claim succeeds == is_legal(wanted, @puzzle.allowance)
   claim if fails { identical(self, old self) } else { @margin.letters == wanted }
   claim if fails refusal { is_true_of(refusal, letter, wanted, @puzzle.allowance) }
-  claim if succeeds {
-    every row, it in @margin.letters { (it == letter) == span.has(row) }
-  }
+  claim identical(self, Sheet { ..old self, margin: @margin })
 
-  // Its other rows become bare, and the other initials keep the rest of theirs.
-  claim if succeeds {
-    every row, it in old @margin.letters {
-      span.has(row) or @margin.letters[row] == if it == letter { none } else { it }
-    }
-  }
-
+  // These two follow from those above, but Game.choose takes over a minute to prove without them.
   claim if succeeds { @margin.span_of(letter) == span }
   claim never fails :used_twice(_)
-  claim identical(self, Sheet { ..old self, margin: @margin })
 
   @margin = paid_for(@margin.without(letter), letter, span, @puzzle.allowance)
 
@@ -217,7 +202,6 @@ fn paid_for(margin: Margin, letter: Letter, span: Span, allowance: Int) -> Margi
 
 // Takes an initial off the page, which gives its gold back.
 pub fn Sheet.scrape(edit self, letter: Letter) {
-  claim not @margin.letters.has(letter)
   claim @margin.letters == without_letter(old @margin.letters, letter)
   claim @gold_left() == old @gold_left() + Int(old @margin.letters.has(letter))
   claim identical(self, Sheet { ..old self, margin: @margin })
