@@ -8,6 +8,7 @@ import ./keys
 import ./letters { Letter }
 import ./navigation
 import ./shelf
+import ./tabs
 import ./views/calendar { Calendar }
 import ./views/colophon { Colophon }
 import ./views/contents { Contents }
@@ -40,46 +41,34 @@ view Page() {
 
 view Scriptorium(open: Folio) {
   var entry = open.entry()
-  live shelved = shelf.so_far.resume(open, @entry.puzzle)
-  var seen = @shelved  // What was on the shelf when this tab last looked.
-  var game = Game(@shelved)
-  var is_stand_in = false  // Whether a broken address led here, and no move has been made since.
+  var game = Game(shelf.so_far.resume(open, @entry.puzzle))
   var shows_gloss = false
   var is_copied = false  // Whether the result has been copied, and no move has been made since.
   var listener = shortcuts.Listener()
 
-  task settle_address {
-    run while not navigation.is_page_named
+  live address = navigation.settled_address()
 
-    @is_stand_in = navigation.name_open_page()
-  }
+  // A new game has no steps of Undo, which would erase another tab's work.
+  live tab = tabs.in_step(
+    open,
+    @entry.puzzle,
+    () => @game.sheet,
+    on.move: @address.end_warning(),
+    on.behind: @game = Game(value),
+  )
 
   task check_saved_work { shelf.check_against(open, @entry.puzzle) }
 
-  task keep_in_step {
-    restart on @game.sheet, @shelved
+  task forget_copy {
+    restart on @game.sheet
 
     @is_copied = false
-    fall_in_step()
-  }
-
-  fn fall_in_step() {
-    if @game.sheet != @seen {
-      shelf.save_move(open, @seen, @game.sheet)
-      @is_stand_in = false
-    }
-
-    @seen = @shelved
-
-    // Another tab has moved. A new game has no steps of Undo, which would erase that tab's work.
-    if @game.sheet != @shelved { @game = Game(@shelved) }
   }
 
   fn perform(command: keys.Action) {
     if command == :hint {
       // Saving the hint would catch this tab up, and so take away a hint for a sheet that's gone.
-      shelf.read_again()
-      fall_in_step()
+      @tab.catch_up()
       if @game.is_hint_new() { shelf.count_help(open, :hint) }
     }
 
@@ -106,7 +95,7 @@ view Scriptorium(open: Folio) {
     <div class="brief">
       <p class="caption">{open.caption()}</p>
       <p class="advice">{@entry.advice}</p>
-      if @is_stand_in {
+      if @address.was_broken {
         <p class="warning" role="alert">
           "That address names no page, so here is page {open.id()}."
         </p>

@@ -2,14 +2,12 @@
 // damage.tests.
 import random { Rng }
 import test_tabs { BrowserTab, css, open_tab }
-import ./folio { Folio }
 import ./helpers {
   endings, enter_line, has_seal, initials, is_gilded, open_page, paint, saved_text, status, store,
   swap, verdict, win_by_hints,
 }
 import ./letters { Letter }
 import ./margin { sketch }
-import ./sheet { Sheet }
 import ./span { Span }
 
 with test_tabs
