@@ -1,6 +1,5 @@
 // The keyboard's commands. A letter key isn't one of them, since it chooses that letter.
 import widgets/shortcuts { Command }
-import ./game { Game }
 
 pub type Action = scrape | put_down | undo | hint
 
@@ -10,12 +9,3 @@ pub const commands: List<Command<Action>> = [
   Command { id: :undo, label: "Undo", keys: "mod+z" },
   Command { id: :hint, label: "Hint", keys: "?" },
 ]
-
-pub fn Action.perform(self, edit game: Game) {
-  match self {
-    :scrape => game.scrape()
-    :put_down => game.select(:nothing)
-    :undo => game.undo()
-    :hint => game.ask_for_hint()
-  }
-}

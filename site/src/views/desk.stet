@@ -1,12 +1,43 @@
 // The illuminator's supplies and tools, which lie beside the parchment.
 import icons { Icon }
+import ../folio { Folio }
 import ../game { Game }
 import ../letters { Letter }
 import ../sheet { Sheet }
 import ../wording
+import ./colophon { Colophon }
 import ./initials { Versal }
 
-pub view Gold(sheet: Sheet) {
+pub view Desk(open: Folio, edit game: Game, shows_gloss: Bool, on.hint, on.gloss, on.calendar) {
+  var is_copied = false  // Whether the result has been copied, and no move has been made since.
+  live has_news = @game.notice is not none or @game.hinted is not none
+
+  task forget_copy {
+    restart on @game.sheet
+
+    @is_copied = false
+  }
+
+  <div class="desk">
+    <Gold sheet={@game.sheet}/>
+    <p class="status-line" class.notice={@has_news} role="status">
+      {if @is_copied { "Copied." } else { wording.status(@game) }}
+    </p>
+    if @game.sheet.is_won() {
+      <Colophon
+        open={open}
+        sheet={@game.sheet}
+        on.calendar={on.calendar()}
+        on.copy={@is_copied = value}
+      />
+    } else {
+      <Alphabet game={edit @game}/>
+    }
+    <Tools game={edit @game} shows_gloss={shows_gloss} on.hint={on.hint()} on.gloss={on.gloss()}/>
+  </div>
+}
+
+view Gold(sheet: Sheet) {
   <div class="gold">
     for leaf in 0..sheet.puzzle.allowance {
       <span class="leaf" class.spent={leaf >= sheet.gold_left()}></span>
@@ -15,7 +46,7 @@ pub view Gold(sheet: Sheet) {
   </div>
 }
 
-pub view Alphabet(edit game: Game) {
+view Alphabet(edit game: Game) {
   <div class="alphabet" role="group" aria-label="Initials">
     for letter in Letter.all {
       <button
@@ -39,7 +70,7 @@ pub view Alphabet(edit game: Game) {
   </div>
 }
 
-pub view Tools(edit game: Game, shows_gloss: Bool, on.hint, on.gloss) {
+view Tools(edit game: Game, shows_gloss: Bool, on.hint, on.gloss) {
   <div class="tools">
     <button disabled={not @game.can_undo()} on.click={@game.undo()}>
       <Icon name={icons.undo_2}/>"Undo"
