@@ -23,6 +23,17 @@ test "the first page is won by one letter, after a wrong one" {
   expect is_gilded(tab, "G") and tab.count(css(".sketch")) == 0
 }
 
+test "the example in README.md works as it's shown" {
+  tab = open_tab("/")
+  for button in ["B", "Turn the page"] { tab.click(button) }
+  expect tab.is_visible("2 leaves of gold left")
+  swap(tab, "ROOM", "IELD")
+  paint(tab, "W", 1, 2)
+  paint(tab, "B", 3, 6)
+  expect tab.texts(css(".aside")) == ["wield", "weather", "bridge", "broom", "blade", "blame"]
+  expect status(tab) == "Every line makes a word. The page is finished!"
+}
+
 test "lines are swapped into groups, and each initial takes one leaf" {
   tab = open_page("3")
   expect tab.texts(css(".slip:has(.flower) .ending")) == ["UILL", "RAGON"]
