@@ -50,6 +50,8 @@ pub data Reading { progress: Progress, is_damaged: Bool }
 // `saved` is none until something has been saved. `set_aside` is the first damaged text that a save
 // replaced, or is empty.
 pub fn read(saved: Text?, set_aside: Str, puzzles: Puzzles) -> Reading {
+  claim has_no_false_win(result.progress, puzzles)
+
   intact = if saved is some(text) { read_intact(text, puzzles) } else { some(Progress()) }
   is_damaged = intact is none
   found = intact else salvage(saved else "", puzzles)
